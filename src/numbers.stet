@@ -1,0 +1,58 @@
+// Exact decimal numbers. Nothing here rounds, so 0.1 + 0.2 is exactly on a boundary at 0.3.
+
+// The most digits on each side of the point. Both sides together fit in an i128.
+pub const max_digits = 18
+const units_in_one: i128 = 1_000_000_000_000_000_000
+
+type Places = Int where 0 <= it <= max_digits
+
+// `units` is the value, in steps of 10^-18. `places` only says how it's printed, so that 4.50
+// doesn't turn into 4.5. Compare numbers by their units.
+pub type Number { pub readonly units: i128, places: Places }
+
+pub fn Number.zero() -> Number { Number { units: 0, places: 0 } }
+
+// Reads a number such as 12, -3 or 4.50. Returns none for anything else, or for too many digits.
+pub fn Number.parse(text: Str) -> Number? {
+  (whole, fraction) = text.trim_prefix("-").cut('.')
+  var units = try digits_value(whole) * units_in_one, places: Places = 0
+  if fraction is some(digits) {
+    places = try Places.of(digits.size)
+    units += try digits_value(digits) * Int(10).pow(max_digits - places)
+  }
+
+  Number { units: if text.starts_with("-") { -units } else { units }, places }
+}
+
+fn digits_value(digits: Str) -> i128? {
+  if digits.size > max_digits { return none }
+  i128(try digits.parse_digits(10))
+}
+
+pub fn Number.plus(self, other: Number) -> Number {
+  claim result.units == @units + other.units
+
+  Number { units: @units + other.units, places: max(@places, other.places) }
+}
+
+// Whether the total of any of these numbers, in any order, has at most `max_digits` whole digits.
+pub fn can_be_totaled(amounts: [Number]) -> Bool {
+  var gains: i128 = 0, losses: i128 = 0
+  for amount in amounts {
+    if amount.units < 0 { losses -= amount.units } else { gains += amount.units }
+    if max(gains, losses) >= units_in_one * units_in_one { return false }
+  }
+
+  true
+}
+
+pub Number is Shown {
+  fn text(self) -> Text {
+    sign = if @units < 0 { "-" } else { "" }
+    magnitude = max(@units, -@units)
+    whole = "{sign}{magnitude / units_in_one}"
+    if @places == 0 { return whole }
+    fraction = Int(magnitude % units_in_one).zero_pad(max_digits)
+    "{whole}.{fraction.first_bytes(@places)}"
+  }
+}

@@ -1,0 +1,84 @@
+// The test in one cell of a table, and whether a case passes it.
+import ./values { Value }
+
+// What a case says about an input, or a table about an output. `blank` is an optional input that
+// was left empty. What's missing has no Fact at all.
+pub type Fact = one(Value) | many(List<Value>) | blank
+
+// One end of a range, as a `Value.position`.
+pub type Edge = unbounded | including(i128) | excluding(i128)
+
+pub data Range { low: Edge, high: Edge }
+
+pub fn Range.has(self, position: i128) -> Bool {
+  // A value on a boundary is inside just if that end includes it, and the other end allows it.
+  claim result
+    == (not (@low is :including(low) and position < low)
+      and not (@low is :excluding(low) and position <= low)
+      and not (@high is :including(high) and position > high)
+      and not (@high is :excluding(high) and position >= high))
+
+  is_above_low = match @low {
+    :unbounded => true
+    :including(edge) => position >= edge
+    :excluding(edge) => position > edge
+  }
+
+  is_below_high = match @high {
+    :unbounded => true
+    :including(edge) => position <= edge
+    :excluding(edge) => position < edge
+  }
+
+  is_above_low and is_below_high
+}
+
+// Where one band ends at a boundary and the next starts there, with just one of them including it,
+// no value is in both bands or falls between them.
+pub proof fn bands_meet_exactly(boundary: i128, position: i128) {
+  claim Range { low: :unbounded, high: :including(boundary) }.has(position)
+    != Range { low: :excluding(boundary), high: :unbounded }.has(position)
+  claim Range { low: :unbounded, high: :excluding(boundary) }.has(position)
+    != Range { low: :including(boundary), high: :unbounded }.has(position)
+}
+
+// A single number or date is a range too, so that 2 matches 2.0.
+pub type Pattern = within(Range) | exactly(Value)
+
+fn Pattern.matches(self, value: Value) -> Bool {
+  match self {
+    :within(range) => value.position() is some(position) and range.has(position)
+    :exactly(wanted) => value == wanted
+  }
+}
+
+pub type Test = any_of(List<Pattern>) | none_of(List<Pattern>) | is_blank | is_not_blank
+
+pub type Answer = passes | fails_test | unknown
+
+// A list passes `any_of` if one of its items does, and `none_of` if they all do.
+pub fn Test.check(self, fact: read Fact?) -> Answer {
+  // Whatever is missing neither passes a test nor fails it.
+  claim (result == :unknown) == (fact is none)
+
+  // A blank isn't zero, false or any other value, so it passes only the test that asks for it.
+  claim if fact is some(:blank) { (result == :passes) == (self is :is_blank) }
+
+  known = fact else return :unknown
+  does_pass = match self {
+    :any_of(patterns) => known.has_match(patterns)
+    :none_of(patterns) => known is not :blank and not known.has_match(patterns)
+    :is_blank => known is :blank
+    :is_not_blank => known is not :blank
+  }
+
+  if does_pass { :passes } else { :fails_test }
+}
+
+fn Fact.has_match(self, patterns: [Pattern]) -> Bool {
+  match self {
+    :one(value) => patterns.any(pattern => pattern.matches(value))
+    :many(items) => items.any(item => patterns.any(pattern => pattern.matches(item)))
+    :blank => false
+  }
+}

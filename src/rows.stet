@@ -1,0 +1,51 @@
+// A row of a table, and how near it comes to applying to a case.
+import ./conditions { Answer, Fact, Test }
+import ./values { Value }
+
+// What's known about a case, by the name of the input or output. A missing one has no entry.
+pub type Facts = Map<Text, Fact>
+
+// `written` is the test as the table's author wrote it, for reports.
+pub data Condition { name: Text, test: Test, written: Text }
+
+pub fn Condition.check(self, facts: Facts) -> Answer { @test.check(facts.get(@name)) }
+
+// A cell that accepts anything has no Condition. `outputs` has a value for each output column.
+pub data Row { line: Int, conditions: List<Condition>, outputs: List<Value> }
+
+// An `open` row fails no test, but tests something that's missing, so it may or may not apply.
+pub type Standing = applies | open | near_miss | far_miss
+
+pub fn Standing.is_miss(self) -> Bool { self is :near_miss | :far_miss }
+
+pub fn Row.standing(self, facts: Facts) -> Standing {
+  spec answers = @conditions.map(condition => condition.check(facts))
+  claim (result == :applies) == answers.all(answer => answer == :passes)
+  claim result.is_miss() == answers.any(answer => answer == :fails_test)
+
+  // A near miss fails one test, and passes all the others.
+  claim (result == :near_miss)
+    == (answers.count(answer => answer == :fails_test) == 1
+      and answers.count(answer => answer == :passes) == answers.size - 1)
+
+  var has_failure = false, has_unknown = false
+  for condition in @conditions {
+    match condition.check(facts) {
+      :passes => {}
+      :unknown => has_unknown = true
+      :fails_test => {
+        if has_failure { return :far_miss }
+        has_failure = true
+      }
+    }
+  }
+
+  standing_of(has_failure, has_unknown)
+}
+
+table standing_of(has_one_failure: Bool, has_unknown: Bool) -> Standing {
+  false | false => :applies
+  false | true  => :open
+  true  | false => :near_miss
+  true  | true  => :far_miss
+}

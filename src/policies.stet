@@ -1,0 +1,98 @@
+// Which rows decide a table, given how each row stands. Rows are counted from 0 here.
+import ./rows { Standing }
+
+pub type Policy = first | single | all
+
+pub type Verdict =
+  | decided(List<Size>)     // These rows give the outcome.
+  | conflict(List<Size>)    // These rows all apply, where only one may.
+  | incomplete(List<Size>)  // These open rows could change the outcome.
+  | no_match
+
+pub fn Policy.choose(self, standings: [Standing]) -> Verdict {
+  match self {
+    :first => choose_first(standings)
+    :single => choose_single(standings)
+    :all => choose_all(standings)
+  }
+}
+
+fn choose_first(standings: [Standing]) -> Verdict {
+  // The first row that applies decides, provided that every row above it has missed.
+  claim if result is :decided(chosen) { chosen.size == 1 and is_first_match(standings, chosen[0]) }
+  claim every row in 0..standings.size {
+    if is_first_match(standings, row) { result is :decided(chosen) and chosen == [row] }
+  }
+
+  claim (result is :no_match) == standings.all(standing => standing.is_miss())
+  claim result is not :conflict(_)
+
+  first = standings.find(:applies)
+  open = rows_that(standings[..first else standings.size], :open)
+  if not open.is_empty() { return :incomplete(open) }
+  if first is some(row) { :decided([row]) } else { :no_match }
+}
+
+spec fn is_first_match(standings: [Standing], row: Int) -> Bool {
+  0 <= row < standings.size
+    and standings[row] == :applies
+    and every above in 0..row { standings[above].is_miss() }
+}
+
+fn choose_single(standings: [Standing]) -> Verdict {
+  // It fails just when two or more rows apply, and then names exactly those.
+  claim (result is :conflict(_)) == (standings.count(standing => standing == :applies) >= 2)
+  claim if result is :conflict(named) { are_the_matches(standings, named) }
+
+  // A row decides just when it applies and every other row has missed.
+  claim if result is :decided(chosen) { chosen.size == 1 and is_only_match(standings, chosen[0]) }
+  claim every row in 0..standings.size {
+    if is_only_match(standings, row) { result is :decided(chosen) and chosen == [row] }
+  }
+
+  claim (result is :no_match) == standings.all(standing => standing.is_miss())
+
+  matches = rows_that(standings, :applies)
+  if matches.size >= 2 { return :conflict(matches) }
+  open = rows_that(standings, :open)
+  if not open.is_empty() { return :incomplete(open) }
+  if matches.is_empty() { :no_match } else { :decided(matches) }
+}
+
+spec fn is_only_match(standings: [Standing], row: Int) -> Bool {
+  0 <= row < standings.size
+    and standings[row] == :applies
+    and every other in 0..standings.size { other == row or standings[other].is_miss() }
+}
+
+fn choose_all(standings: [Standing]) -> Verdict {
+  // Every row that applies counts once, unless a row is open.
+  claim (result is :decided(_)) == not standings.has(:open)
+  claim if result is :decided(chosen) { are_the_matches(standings, chosen) }
+
+  open = rows_that(standings, :open)
+  if open.is_empty() { :decided(rows_that(standings, :applies)) } else { :incomplete(open) }
+}
+
+// Whether these are the rows that apply, each once and in the table's order.
+spec fn are_the_matches(standings: [Standing], listed: [Size]) -> Bool {
+  (every row in listed { row < standings.size and standings[row] == :applies })
+    and (every row in 0..standings.size {
+      if standings[row] == :applies { listed.has(row) }
+    })
+    and every at in 1..listed.size { listed[at - 1] < listed[at] }
+}
+
+fn rows_that(standings: [Standing], wanted: Standing) -> List<Size> {
+  claim every row in result { row < standings.size and standings[row] == wanted }
+  claim every row in 0..standings.size {
+    if standings[row] == wanted { result.has(row) }
+  }
+
+  var found = List<Size>()
+  for row, standing in standings {
+    if standing == wanted { found.push(row) }
+  }
+
+  found
+}

@@ -84,6 +84,7 @@ spec fn are_the_matches(standings: [Standing], listed: [Size]) -> Bool {
 }
 
 fn rows_that(standings: [Standing], wanted: Standing) -> List<Size> {
+  claim result == rows_among(standings, standings.size, wanted)
   claim every row in result { row < standings.size and standings[row] == wanted }
   claim every row in 0..standings.size {
     if standings[row] == wanted { result.has(row) }
@@ -95,4 +96,33 @@ fn rows_that(standings: [Standing], wanted: Standing) -> List<Size> {
   }
 
   found
+}
+
+// Whether a row could come to stand like this, once more is known about the case.
+pub spec fn can_become(earlier: Standing, later: Standing) -> Bool {
+  (if earlier == :applies { later == :applies }) and if earlier.is_miss() { later.is_miss() }
+}
+
+// However its open rows turn out, a decision stands.
+pub proof fn decision_stands(policy: Policy, earlier: [Standing], later: [Standing]) {
+  require earlier.size == later.size
+  require every row in 0..earlier.size { can_become(earlier[row], later[row]) }
+  claim if policy.choose(earlier) is :decided(_) { policy.choose(later) == policy.choose(earlier) }
+
+  if policy == :all and not earlier.has(:open) { same_matches(earlier, later, earlier.size) }
+}
+
+proof fn same_matches(earlier: [Standing], later: [Standing], count: Int) {
+  require 0 <= count <= earlier.size, earlier.size == later.size
+  require every row in 0..earlier.size { (earlier[row] == :applies) == (later[row] == :applies) }
+  claim rows_among(earlier, count, :applies) == rows_among(later, count, :applies)
+
+  if count > 0 { same_matches(earlier, later, count - 1) }
+}
+
+// The rows that stand as wanted, among the first `count`.
+spec fn rows_among(standings: [Standing], count: Int, wanted: Standing) -> [Int] {
+  if count <= 0 or count > standings.size { return [] }
+  above = rows_among(standings, count - 1, wanted)
+  if standings[count - 1] == wanted { above + [count - 1] } else { above }
 }

@@ -49,3 +49,17 @@ table standing_of(has_one_failure: Bool, has_unknown: Bool) -> Standing {
   true  | false => :near_miss
   true  | true  => :far_miss
 }
+
+// Whether `fuller` says all that `partial` does, and perhaps more.
+pub spec fn fills_in(partial: Facts, fuller: Facts) -> Bool {
+  every name: Text {
+    if partial.has(name) { fuller.get(name) == partial.get(name) }
+  }
+}
+
+// Learning a missing value can only change how an open row stands.
+pub proof fn standing_holds(row: Row, partial: Facts, fuller: Facts) {
+  require fills_in(partial, fuller)
+  claim if row.standing(partial) == :applies { row.standing(fuller) == :applies }
+  claim if row.standing(partial).is_miss() { row.standing(fuller).is_miss() }
+}

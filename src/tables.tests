@@ -1,0 +1,45 @@
+import ./rows { Condition }
+import ./values { Value }
+
+fn number(text: Str) -> Value { values.Kind.number.parse(text) else panic("that's a number") }
+
+// Charges 5 if `heavy` is true, and 2.50 if `fragile` is.
+fn fees(policy: Policy, combination: Combination) -> Table {
+  Table {
+    name: "fees",
+    policy,
+    outputs: [Output { name: "fee", combination }],
+    rows: [row_for("heavy", "5"), row_for("fragile", "2.50")],
+  }
+}
+
+fn row_for(name: Str, fee: Str) -> Row {
+  condition = Condition { name, test: :any_of([:exactly(:boolean(true))]), written: "true" }
+  Row { line: 1, conditions: [condition], outputs: [number(fee)] }
+}
+
+fn parcel(is_heavy: Bool?, is_fragile: Bool?) -> Facts {
+  var facts = Facts()
+  if is_heavy is some(known) { facts["heavy"] = :one(:boolean(known)) }
+  if is_fragile is some(known) { facts["fragile"] = :one(:boolean(known)) }
+  facts
+}
+
+test "the policy says what two matches come to" {
+  both = parcel(true, true)
+  expect fees(:first, :only).decide(both).outcomes == [:one(number("5"))]
+  expect fees(:all, :sum).decide(both).outcomes == [:one(number("7.50"))]
+  expect fees(:single, :only).decide(both)
+    == Decision { standings: [:applies, :applies], verdict: :conflict([0, 1]) }
+}
+
+test "a sum doesn't leave out a row whose input is missing" {
+  expect fees(:all, :sum).decide(parcel(true, none))
+    == Decision { standings: [:applies, :open], verdict: :incomplete([1]) }
+}
+
+test "no rows have a sum, but no min or max" {
+  neither = parcel(false, false)
+  expect fees(:all, :sum).decide(neither).outcomes == [:one(number("0"))]
+  expect fees(:all, each(Combination.min, Combination.max)).decide(neither).verdict == :no_match
+}

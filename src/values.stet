@@ -57,3 +57,14 @@ pub Value is Shown {
     }
   }
 }
+
+// An `optional` input may be left blank. A `list` is an output that has a value from each match.
+pub type Shape = plain | optional | list
+
+// An input or an output.
+pub data Field { name: Text, kind: Kind, shape: Shape = :plain }
+
+// Says why `Kind.parse` refused this text.
+pub fn Field.refusal(self, text: Str) -> Text {
+  "{@name} has to be {@kind.description()}, but got `{text}`"
+}

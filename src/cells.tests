@@ -1,0 +1,75 @@
+import ./conditions { Fact }
+
+const weight = Field { name: "weight", kind: :number }
+const city = Field { name: "city", kind: :text }
+
+// Returns those of the candidates, which have spaces between them, that pass the cell's test.
+fn passing(cell: Str, field: Field, candidates: Str) -> Text {
+  test = parse_test(cell, field) else panic("the cell has a test")
+  candidates.words()
+    .filter(text => {
+      value = field.kind.parse(text) else panic("the candidate is valid")
+      test.check(Fact.one(value)) == :passes
+    })
+    .join(" ")
+}
+
+fn refusal(cell: Str, field: Field) -> Text {
+  _ = parse_test(cell, field) catch e { return e.message }
+  "accepted"
+}
+
+test "each bracket and comparison puts its boundary on the side that it states" {
+  near = "1.99 2 2.01 4.99 5.0 5.01"
+  expect passing("[2..5]", weight, near) == "2 2.01 4.99 5.0"
+  expect passing("[2..5)", weight, near) == "2 2.01 4.99"
+  expect passing("(2..5]", weight, near) == "2.01 4.99 5.0"
+  expect passing("( 2.0 .. 5.00 )", weight, near) == "2.01 4.99"
+  expect passing("< 2", weight, near) == "1.99"
+  expect passing("<=2", weight, near) == "1.99 2"
+  expect passing("> 5", weight, near) == "5.01"
+  expect passing(">= 5", weight, near) == "5.0 5.01"
+  expect passing("5", weight, near) == "5.0"
+  expect passing("[-2..-1)", weight, "-2.1 -2 -1.5 -1") == "-2 -1.5"
+}
+
+test "dates have ranges too" {
+  day = Field { name: "day", kind: :date }
+  expect passing("[2026-12-01..2027-01-01)", day, "2026-11-30 2026-12-01 2026-12-31 2027-01-01")
+    == "2026-12-01 2026-12-31"
+}
+
+test "commas give alternatives, and `not` rules out all of them" {
+  expect passing("< 1, 3, (4..5]", weight, "0 1 3 4 5") == "0 3 5"
+  expect passing("not < 1, 3, (4..5]", weight, "0 1 3 4 5") == "1 4"
+  expect passing("nottingham, Köln", city, "nottingham tingham Köln köln") == "nottingham Köln"
+}
+
+test "quotes allow any text" {
+  expect parse_value(`"St ""Ives"", not | #"`, city) == :text(`St "Ives", not | #`)
+  expect passing(`"-", "blank"`, city, "- blank x") == "- blank"
+}
+
+test "the tests for anything, for a blank and for a list" {
+  expect parse_test("-", weight) is none
+  expect parse_test("blank", Field { ..city, shape: :optional }) == :is_blank
+  expect parse_test("not blank", Field { ..city, shape: :optional }) == :is_not_blank
+  expect parse_test("not has a", Field { ..city, shape: :list }) == :none_of([:exactly(:text("a"))])
+}
+
+test "a test that could be misread is refused" {
+  expect refusal("> 1,000", weight).starts_with("write a number without commas")
+  expect refusal("1..5", weight).starts_with("a range needs brackets")
+  expect refusal(each("[5..1]", "[5..5)", "(5..5]"), weight) == "no value can be in this range"
+  expect refusal("[1..5", weight).starts_with("a range ends with")
+  expect refusal(each("10-20", "[1...5]", "heavy"), weight).starts_with("weight has to be a number")
+  expect refusal("> 1 < 5", weight).starts_with("didn't expect `< 5`")
+  expect refusal("", weight) == "expected a value, but found nothing"
+  expect refusal("blank", weight).starts_with("weight can't be blank")
+  expect refusal("< b", city).starts_with("only numbers and dates have ranges")
+  expect refusal("New York", city).starts_with("didn't expect `York`")
+  expect refusal(each("*", "!= a", "a, -", "a, not b"), city).starts_with("expected a value")
+  expect refusal(each(`""`, `" a"`), city).starts_with("text can't be empty")
+  expect refusal("has a", city).starts_with("`has` is for lists")
+  expect refusal("a", Field { ..city, shape: :list }).starts_with("city is a list")
+}

@@ -1,0 +1,60 @@
+fn refusal(text: Str) -> Text {
+  _ = parse(text) catch e { return "{e.line}: {e.message}" }
+  "accepted"
+}
+
+test "declarations, a heading and a row" {
+  text = """
+    # Fees
+    input zone: one of home, "far away"  # where it goes
+    input coupon: optional text
+
+    table fees: all
+    | zone | coupon    || fee: sum of number | why: list of text |
+    | -    | "a | # b" || 2.50               | Köln              |  # a comment | with a bar
+    """
+  draft = parse(each(text, "\u{feff}{text.replace("\n", "\r\n")}"))
+  expect draft.inputs == [
+    Input { line: 2, field: Field { name: "zone", kind: :choice(Set.of(["home", "far away"])) } },
+    Input { line: 3, field: Field { name: "coupon", kind: :text, shape: :optional } },
+  ]
+
+  fee = OutputColumn { field: Field { name: "fee", kind: :number }, combination: :sum }
+  why = OutputColumn { field: Field { name: "why", kind: :text, shape: :list }, combination: :list }
+  expect draft.tables == [
+    DraftTable {
+      line: 5,
+      name: "fees",
+      policy: :all,
+      heading: Heading { line: 6, tested: ["zone", "coupon"], outputs: [fee, why] },
+      rows: [DraftRow { line: 7, tests: ["-", `"a | # b"`], outputs: ["2.50", "Köln"] }],
+    },
+  ]
+}
+
+test "a wrong declaration is refused" {
+  expect refusal("\nweight: number").starts_with("2: a line has to begin with")
+  expect refusal("input weight number") == "1: expected `:` after weight, but found `number`"
+  expect refusal("input weight: float").starts_with("1: a type is")
+  expect refusal("input code: one of A#1, B").starts_with("1: didn't expect `#1, B`")
+  expect refusal("table fees: any").starts_with("1: a table's policy is")
+  expect refusal("| a || b |") == "1: a row has to come after a `table` line"
+}
+
+test "an output has to suit its table's policy" {
+  expect refusal("table t: all\n| a || b: number |").starts_with("2: say how to combine b")
+  expect refusal("table t: first\n| a || b: sum of number |").starts_with("2: `sum of` is for")
+  expect refusal("table t: all\n| a || b: sum of date |") == "2: only numbers have a sum"
+  expect refusal("table t: all\n| a || b: max of text |") == "2: only numbers and dates have a max"
+  expect refusal("table t: all\n| a ||").starts_with("2: a table needs an output")
+}
+
+test "a row has to fit its heading" {
+  top = "table t: first\n| a | b || c: text |\n"
+  expect refusal(top + "| 1 || x | y |")
+    == "3: the heading has 2 tests and 1 output, but this row has 1 test and 2 outputs"
+  expect refusal(top + each("| 1 | 2 | x |", "|")).starts_with("3: a row needs `||`")
+  expect refusal(top + each("| 1 |  || x |", "| 1 || 2 || x |")).starts_with("3: a cell is empty")
+  expect refusal(top + "| 1 | 2 || x") == "3: a row has to end with `|`"
+  expect refusal(top + `| 1 | "2 || x |`) == "3: a quote isn't closed"
+}

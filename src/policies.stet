@@ -83,7 +83,8 @@ spec fn are_the_matches(standings: [Standing], listed: [Size]) -> Bool {
     and every at in 1..listed.size { listed[at - 1] < listed[at] }
 }
 
-fn rows_that(standings: [Standing], wanted: Standing) -> List<Size> {
+// The rows that stand as wanted, in the table's order.
+pub fn rows_that(standings: [Standing], wanted: Standing) -> List<Size> {
   claim result == rows_among(standings, standings.size, wanted)
   claim every row in result { row < standings.size and standings[row] == wanted }
   claim every row in 0..standings.size {

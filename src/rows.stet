@@ -13,6 +13,10 @@ pub fn Condition.check(self, facts: Facts) -> Answer { @test.check(facts.get(@na
 // A cell that accepts anything has no Condition. `outputs` has a value for each output column.
 pub data Row { line: Int, conditions: List<Condition>, outputs: List<Value> }
 
+pub fn Row.conditions_that(self, facts: Facts, answer: Answer) -> List<Condition> {
+  @conditions.filter(condition => condition.check(facts) == answer)
+}
+
 // An `open` row fails no test, but tests something that's missing, so it may or may not apply.
 pub type Standing = applies | open | near_miss | far_miss
 

@@ -1,0 +1,111 @@
+// Explains a run to a person: each table's outcome, the rows responsible and the near misses.
+import printf
+import ./conditions { Answer, Fact }
+import ./findings { Finding, Role }
+import ./rows { Facts, Row }
+import ./rulebook { Rulebook, Run }
+import ./tables { Decision, Table }
+import ./values { Value }
+
+pub fn text(book: Rulebook, run: Run, title: Str) -> Text {
+  var report = ""
+  inputs = book.inputs.map((name, _) => statement(name, run.facts))
+  add_line(edit report, if inputs.is_empty() { title } else { "{title}: {inputs.join(", ")}" })
+  for position, table in book.tables {
+    decision = run.decisions[position]
+    add_line(
+      edit report,
+      "  {table.name} ({table.policy.name}): {summary(table, decision, run.facts)}",
+    )
+    for finding in findings.of(decision) {
+      row = table.rows[finding.row]
+      place = "row {finding.row + 1}, line {row.line}"
+      reason = detail(table, finding, run.facts)
+      add_line(edit report, "    {label(finding.role).pad_end(10)} {place}: {reason}")
+    }
+  }
+
+  report
+}
+
+// A case's text can't add a line to the report, or send codes to the terminal.
+fn add_line(edit report: Text, line: Str) {
+  report.add(printf.replace_control_chars(line))
+  report.push('\n')
+}
+
+table label(role: Role) -> Str {
+  :decides   => "decides"
+  :conflicts => "conflicts"
+  :overruled => "overruled"
+  :open      => "can't tell"
+  :near_miss => "near miss"
+}
+
+fn summary(table: Table, decision: Decision, facts: Facts) -> Text {
+  match decision.verdict {
+    :decided(chosen) => {
+      outcomes = table.outputs.map(output => statement(output.name, facts)).join(", ")
+      if chosen.is_empty() { "{outcomes}, as no row applies" } else { outcomes }
+    }
+    :conflict(clashing) => {
+      numbers = in_words(clashing.map(row => "{row + 1}"))
+      "FAILED, rows {numbers} {if clashing.size == 2 { "both" } else { "all" }} apply"
+    }
+    :incomplete(open) => {
+      needed = open.flat_map(row => missing_names(table.rows[row], facts))
+      "FAILED, needs {in_words(Set.of(needed).keys())}"
+    }
+    :no_match => "FAILED, no row applies"
+  }
+}
+
+fn detail(table: Table, finding: Finding, facts: Facts) -> Text {
+  row = table.rows[finding.row]
+  match finding.role {
+    :decides | :conflicts | :overruled => as_rule(table, row)
+    :open => shortfalls(row, facts, :unknown)
+    :near_miss => shortfalls(row, facts, :fails_test)
+  }
+}
+
+fn as_rule(table: Table, row: Row) -> Text {
+  tests = row.conditions.map(condition => "{condition.name} {condition.written}")
+  outputs = List.filled_by(
+    row.outputs.size,
+    column => "{table.outputs[column].name} = {shown(row.outputs[column])}",
+  )
+
+  "{if tests.is_empty() { "always" } else { tests.join(" and ") }} => {outputs.join(", ")}"
+}
+
+fn shortfalls(row: Row, facts: Facts, answer: Answer) -> Text {
+  row.conditions_that(facts, answer)
+    .map(condition => "{statement(condition.name, facts)}, and the test is {condition.written}")
+    .join("; ")
+}
+
+fn missing_names(row: Row, facts: Facts) -> List<Text> {
+  row.conditions_that(facts, :unknown).map(condition => condition.name)
+}
+
+fn statement(name: Str, facts: Facts) -> Text {
+  fact = facts.get(name) else return "{name} is missing"
+  match fact {
+    :one(value) => "{name} = {shown(value)}"
+    :many(items) => "{name} = [{items.map(shown).join(", ")}]"
+    :blank => "{name} is blank"
+  }
+}
+
+// Quotes a text that could be taken for two values.
+fn shown(value: Value) -> Text {
+  text = "{value}"
+  if text.has(',') or text.has('"') { "\"{text.replace("\"", "\"\"")}\"" } else { text }
+}
+
+// Gives "a", "a and b" or "a, b and c".
+fn in_words(items: [Text]) -> Text {
+  if items.size < 2 { return items.join("") }
+  "{items[..items.size - 1].join(", ")} and {items[items.size - 1]}"
+}

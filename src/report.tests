@@ -1,0 +1,74 @@
+// Reports on a case with these numbers, without the report's first line.
+fn explained(table: Str, inputs: [(Text, Text)]) -> Text {
+  book = rulebook.load("input a: number\ninput b: number\n{table}")
+  var facts = Facts()
+  for (name, written) in inputs {
+    facts[name] = :one(values.Kind.number.parse(written) else panic("that's a number"))
+  }
+
+  text(book, book.run(facts), "Case").lines()[1..].map(line => line[2..]).join("\n")
+}
+
+const bands = """
+  table band: single
+  | a      | b   || band: text |
+  | [0..5] | -   || low        |
+  | [5..9] | > 1 || "high, ok" |
+  | > 9    | 0   || odd        |
+  """
+
+test "the deciding row and the near misses, but not a row that fails two tests" {
+  expect explained(bands, [("a", "6"), ("b", "2")]) == """
+    band (single): band = "high, ok"
+      decides    row 2, line 6: a [5..9] and b > 1 => band = "high, ok"
+      near miss  row 1, line 5: a = 6, and the test is [0..5]
+    """
+}
+
+test "a conflict names both rows" {
+  expect explained(bands, [("a", "5"), ("b", "2")]) == """
+    band (single): FAILED, rows 1 and 2 both apply
+      conflicts  row 1, line 5: a [0..5] => band = low
+      conflicts  row 2, line 6: a [5..9] and b > 1 => band = "high, ok"
+    """
+}
+
+test "a later match in a first-match table is overruled" {
+  expect explained(bands.replace("single", "first"), [("a", "5"), ("b", "2")]) == """
+    band (first): band = low
+      decides    row 1, line 5: a [0..5] => band = low
+      overruled  row 2, line 6: a [5..9] and b > 1 => band = "high, ok"
+    """
+}
+
+test "a table that lacks inputs names each of them once" {
+  expect explained(bands, []) == """
+    band (single): FAILED, needs a and b
+      can't tell row 1, line 5: a is missing, and the test is [0..5]
+      can't tell row 2, line 6: a is missing, and the test is [5..9]; b is missing, and the test is > 1
+      can't tell row 3, line 7: a is missing, and the test is > 9; b is missing, and the test is 0
+    """
+}
+
+test "with no match, the near misses are still shown" {
+  expect explained(bands, [("a", "-1"), ("b", "1")]) == """
+    band (single): FAILED, no row applies
+      near miss  row 1, line 5: a = -1, and the test is [0..5]
+    """
+}
+
+test "a table that combines shows what each row gave" {
+  fees = """
+    table fees: all
+    | a   || fee: sum of number | why: list of text |
+    | > 0 || 1.50               | some              |
+    | > 5 || 2                  | many              |
+    """
+  expect explained(fees, [("a", "6")]) == """
+    fees (all): fee = 3.50, why = [some, many]
+      decides    row 1, line 5: a > 0 => fee = 1.50, why = some
+      decides    row 2, line 6: a > 5 => fee = 2, why = many
+    """
+  expect explained(fees, [("a", "0")])
+    .starts_with("fees (all): fee = 0, why = [], as no row applies")
+}

@@ -2,8 +2,9 @@
 import ./policies { rows_that }
 import ./tables { Decision }
 
-// An `overruled` row applies, but a row above it comes first or an open row holds up the table.
-pub type Role = decides | conflicts | overruled | open | near_miss
+// An `overruled` row applies, but a row above it comes first. A `held_up` one applies, but an open
+// row keeps the table from deciding.
+pub type Role = decides | conflicts | overruled | held_up | open | near_miss
 
 // `row` counts from 0.
 pub data Finding { role: Role, row: Size }
@@ -15,7 +16,7 @@ pub fn of(decision: Decision) -> List<Finding> {
     // The chosen rows are always the first of those that apply.
     :decided(chosen) => as_role(chosen, :decides) + as_role(applying[chosen.size..], :overruled)
     :conflict(clashing) => as_role(clashing, :conflicts)
-    :incomplete(_) | :no_match => as_role(applying, :overruled)
+    :incomplete(_) | :no_match => as_role(applying, :held_up)
   }
 
   responsible

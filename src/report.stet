@@ -38,6 +38,7 @@ table label(role: Role) -> Str {
   :decides   => "decides"
   :conflicts => "conflicts"
   :overruled => "overruled"
+  :held_up   => "held up"
   :open      => "can't tell"
   :near_miss => "near miss"
 }
@@ -63,7 +64,7 @@ fn summary(table: Table, decision: Decision, facts: Facts) -> Text {
 fn detail(table: Table, finding: Finding, facts: Facts) -> Text {
   row = table.rows[finding.row]
   match finding.role {
-    :decides | :conflicts | :overruled => as_rule(table, row)
+    :decides | :conflicts | :overruled | :held_up => as_rule(table, row)
     :open => shortfalls(row, facts, :unknown)
     :near_miss => shortfalls(row, facts, :fails_test)
   }

@@ -50,6 +50,14 @@ test "a table that lacks inputs names each of them once" {
     """
 }
 
+test "a row that applies is held up by one that can't be ruled out" {
+  expect explained(bands, [("a", "5")]) == """
+    band (single): FAILED, needs b
+      held up    row 1, line 5: a [0..5] => band = low
+      can't tell row 2, line 6: b is missing, and the test is > 1
+    """
+}
+
 test "with no match, the near misses are still shown" {
   expect explained(bands, [("a", "-1"), ("b", "1")]) == """
     band (single): FAILED, no row applies

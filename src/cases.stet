@@ -1,4 +1,5 @@
 // Turns what a user gave for a case into facts.
+import csv
 import unicode
 import ./conditions { Fact }
 import ./rows { Facts }
@@ -19,6 +20,32 @@ pub fn from_arguments(book: Rulebook, arguments: [Text]) -> Facts {
   }
 
   facts_from(book, name => given.get(name))
+}
+
+// The column of a CSV file that names its cases.
+const name_column = "case"
+
+// Reads a CSV file's heading, which has a column for each input that its cases give.
+pub fn open_csv(book: Rulebook, text: Str) -> csv.Reader {
+  var reader = csv.named_reader(text, ',')
+  reader.rename_columns(name => unicode.trim(name))
+  if reader.names.is_empty() { fail CaseError { message: "the file of cases is empty" } }
+  for name in reader.names {
+    if name != name_column { check_is_input(book, name) }
+  }
+
+  reader
+}
+
+// Reads the row that the reader is on.
+pub fn from_row(book: Rulebook, reader: csv.Reader) -> Facts {
+  facts_from(book, name => reader.get(name))
+}
+
+// A case that isn't given a name is known by its line.
+pub fn name_of_row(reader: csv.Reader) -> Text {
+  name = unicode.trim(reader.get(name_column) else "")
+  if name.is_empty() { "line {reader.line}" } else { name }
 }
 
 // A misspelled name is refused, since an optional input would quietly be taken as blank.

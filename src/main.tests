@@ -2,6 +2,7 @@
 import server/scenarios { CommandResult, run_command }
 
 const shipping: [u8] = embed "../examples/shipping.rules"
+const parcels: [u8] = embed "../examples/parcels.csv"
 
 const discounts = """
   input total: number
@@ -17,6 +18,7 @@ const discounts = """
 fn with_tool(scene: fn()) {
   files: List<(Str, [u8])> = [
     ("shipping", shipping),
+    ("parcels", parcels),
     ("discounts", discounts.bytes),
     ("broken", "input a: number\ninput b: nummer".bytes),
   ]
@@ -94,5 +96,70 @@ test "mistakes in the rules or the case exit with 2" with scenarios {
     expect run_command("discounts member=0")
       == refused("member has to be true or false, but got `0`")
     expect run_command("").exit_code == 2
+  })
+}
+
+// The lines that give each case and each table's outcome.
+fn outcomes(result: CommandResult) -> List<Text> {
+  result.stdout.lines()
+    .filter(line => line.size > 0 and not line.starts_with("    "))
+    .map(line => Text(line))
+}
+
+test "each row of a CSV file is a case, and nothing carries over between them" with scenarios {
+  with_tool(() => {
+    input = "\u{feff}member, total ,case\r\nTRUE, 50 ,\"Ann, B\"\r\n,50,\r\n"
+    result = run_command("discounts --cases -", input: input)
+    expect outcomes(result) == [
+      "Case (Ann, B): total = 50, member = true",
+      "  discount (single): percent = 5",
+      "Case (line 3): total = 50, member is missing",
+      "  discount (single): FAILED, needs member",
+    ]
+    expect (result.exit_code, result.stderr) == (1, "1 decided, 1 failed, 0 unreadable\n")
+  })
+}
+
+test "the example's cases" with scenarios {
+  with_tool(() => {
+    result = run_command("shipping --cases parcels")
+    expect outcomes(result).filter(line => line.starts_with("  postage")) == [
+      "  postage (first): fee = 0.00",
+      "  postage (first): fee = 35.00",
+      "  postage (first): fee = 35.00",
+      "  postage (first): FAILED, needs size",
+    ]
+    expect (result.exit_code, result.stderr) == (1, "2 decided, 2 failed, 0 unreadable\n")
+  })
+}
+
+test "a case with a wrong value is reported, and the others run" with scenarios {
+  with_tool(() => {
+    result = run_command("discounts --cases -", input: "total,member\n1,maybe\n200,\n")
+    expect outcomes(result)
+      == ["Case (line 3): total = 200, member is missing", "  discount (single): percent = 10"]
+    expect result.exit_code == 2
+    expect result.stderr.lines() == [
+      "decide: -:2: member has to be true or false, but got `maybe`",
+      "1 decided, 0 failed, 1 unreadable",
+    ]
+  })
+}
+
+test "a file of cases that can't be understood is refused" with scenarios {
+  with_tool(() => {
+    command = "discounts --cases -"
+    expect run_command(command, input: "") == refused("the file of cases is empty")
+    expect run_command(command, input: [0xff]) == refused("-: it isn't UTF-8 text")
+    expect run_command(command, input: "total,membr\n1,yes\n")
+      == refused("`membr` isn't an input. The rules have total, member")
+    expect run_command(command, input: "total, total\n1,2\n").exit_code == 2
+    expect run_command("discounts total=1 --cases -").stderr.contains("but not both")
+
+    // An unquoted 1,000 shifts the cells. The cases above it have been printed.
+    result = run_command(command, input: "total,member\n5,no\n1,000,no\n")
+    expect (result.exit_code, outcomes(result).size) == (2, 2)
+    expect result.stderr
+      == "decide: line 3 of the cases: a row has a different number of cells than the header\n"
   })
 }

@@ -7,8 +7,9 @@ import ./rulebook { Rulebook, Run }
 import ./tables { Decision, Table }
 import ./values { Value }
 
-pub fn text(book: Rulebook, run: Run, title: Str) -> Text {
+pub fn text(book: Rulebook, run: Run, case_name: Str?) -> Text {
   var report = ""
+  title = if case_name is some(name) { "Case ({name})" } else { "Case" }
   inputs = book.inputs.map((name, _) => statement(name, run.facts))
   add_line(edit report, if inputs.is_empty() { title } else { "{title}: {inputs.join(", ")}" })
   for position, table in book.tables {

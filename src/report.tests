@@ -6,7 +6,7 @@ fn explained(table: Str, inputs: [(Text, Text)]) -> Text {
     facts[name] = :one(values.Kind.number.parse(written) else panic("that's a number"))
   }
 
-  text(book, book.run(facts), "Case").lines()[1..].map(line => line[2..]).join("\n")
+  text(book, book.run(facts), none).lines()[1..].map(line => line[2..]).join("\n")
 }
 
 const bands = """

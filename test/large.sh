@@ -1,0 +1,37 @@
+#!/bin/sh
+# Runs large files through the built program, $PROGRAM: many cases, a long table and a long chain.
+set -eu
+
+expect_equal() {
+  [ "$2" = "$3" ] || { echo "$1: expected '$3', but got '$2'"; exit 1; }
+}
+
+# Writes a table of bands, [0..1), [1..2) and so on.
+bands() {
+  awk -v count="$1" 'BEGIN {
+    print "input n: number\ntable bands: single\n| n || band: number |"
+    for (i = 0; i < count; i++) printf "| [%d..%d) || %d |\n", i, i + 1, i
+  }'
+}
+
+# 100,000 cases, each exactly on a boundary.
+bands 10 > few.rules
+awk 'BEGIN { print "n"; for (i = 0; i < 100000; i++) print i % 10 }' > cases.csv
+"$PROGRAM" few.rules --cases cases.csv > out 2> err
+expect_equal "the tally" "$(cat err)" "100000 decided, 0 failed, 0 unreadable"
+expect_equal "cases in band 7" "$(grep -c '(single): band = 7$' out)" 10000
+
+# 100,000 rows.
+bands 100000 > many.rules
+"$PROGRAM" many.rules n=99999 > out
+expect_equal "the last band" "$(sed -n 2p out)" "  bands (single): band = 99999"
+expect_equal "near misses" "$(grep -c 'near miss' out)" 99999
+
+# 100,000 tables, each fed by the one below it.
+awk 'BEGIN {
+  for (i = 100000; i > 0; i--)
+    printf "table t%d: first\n| v%d || v%d: number |\n| %d || %d |\n", i, i - 1, i, i - 1, i
+  print "input v0: number"
+}' > chain.rules
+"$PROGRAM" chain.rules v0=0 > out
+expect_equal "the chain's end" "$(tail -n 2 out | head -n 1)" "  t100000 (first): v100000 = 100000"

@@ -10,6 +10,28 @@ pub type Verdict =
   | no_match
 
 pub fn Policy.choose(self, standings: [Standing]) -> Verdict {
+  // A single-match table fails just when two or more rows apply, and then names exactly those.
+  claim (result is :conflict(_))
+    == (self == :single and standings.count(standing => standing == :applies) >= 2)
+  claim if result is :conflict(named) { are_the_matches(standings, named) }
+
+  // One row decides just when it applies, and every row that could stand in its way has missed.
+  claim if self != :all and result is :decided(chosen) {
+    chosen.size == 1 and is_winner(self, standings, chosen[0])
+  }
+
+  claim every row in 0..standings.size {
+    if self != :all and is_winner(self, standings, row) {
+      result is :decided(chosen) and chosen == [row]
+    }
+  }
+
+  claim (result is :no_match) == (self != :all and standings.all(standing => standing.is_miss()))
+
+  // A table that combines its rows counts each one that applies once, unless a row is open.
+  claim if self == :all { (result is :decided(_)) == not standings.has(:open) }
+  claim if self == :all and result is :decided(chosen) { are_the_matches(standings, chosen) }
+
   match self {
     :first => choose_first(standings)
     :single => choose_single(standings)
@@ -18,40 +40,13 @@ pub fn Policy.choose(self, standings: [Standing]) -> Verdict {
 }
 
 fn choose_first(standings: [Standing]) -> Verdict {
-  // The first row that applies decides, provided that every row above it has missed.
-  claim if result is :decided(chosen) { chosen.size == 1 and is_first_match(standings, chosen[0]) }
-  claim every row in 0..standings.size {
-    if is_first_match(standings, row) { result is :decided(chosen) and chosen == [row] }
-  }
-
-  claim (result is :no_match) == standings.all(standing => standing.is_miss())
-  claim result is not :conflict(_)
-
   first = standings.find(:applies)
   open = rows_that(standings[..first else standings.size], :open)
   if not open.is_empty() { return :incomplete(open) }
   if first is some(row) { :decided([row]) } else { :no_match }
 }
 
-spec fn is_first_match(standings: [Standing], row: Int) -> Bool {
-  0 <= row < standings.size
-    and standings[row] == :applies
-    and every above in 0..row { standings[above].is_miss() }
-}
-
 fn choose_single(standings: [Standing]) -> Verdict {
-  // It fails just when two or more rows apply, and then names exactly those.
-  claim (result is :conflict(_)) == (standings.count(standing => standing == :applies) >= 2)
-  claim if result is :conflict(named) { are_the_matches(standings, named) }
-
-  // A row decides just when it applies and every other row has missed.
-  claim if result is :decided(chosen) { chosen.size == 1 and is_only_match(standings, chosen[0]) }
-  claim every row in 0..standings.size {
-    if is_only_match(standings, row) { result is :decided(chosen) and chosen == [row] }
-  }
-
-  claim (result is :no_match) == standings.all(standing => standing.is_miss())
-
   matches = rows_that(standings, :applies)
   if matches.size >= 2 { return :conflict(matches) }
   open = rows_that(standings, :open)
@@ -59,19 +54,17 @@ fn choose_single(standings: [Standing]) -> Verdict {
   if matches.is_empty() { :no_match } else { :decided(matches) }
 }
 
-spec fn is_only_match(standings: [Standing], row: Int) -> Bool {
-  0 <= row < standings.size
-    and standings[row] == :applies
-    and every other in 0..standings.size { other == row or standings[other].is_miss() }
-}
-
 fn choose_all(standings: [Standing]) -> Verdict {
-  // Every row that applies counts once, unless a row is open.
-  claim (result is :decided(_)) == not standings.has(:open)
-  claim if result is :decided(chosen) { are_the_matches(standings, chosen) }
-
   open = rows_that(standings, :open)
   if open.is_empty() { :decided(rows_that(standings, :applies)) } else { :incomplete(open) }
+}
+
+// A row's rivals are those above it in a first-match table, and otherwise all the others.
+spec fn is_winner(policy: Policy, standings: [Standing], row: Int) -> Bool {
+  rivals_end = if policy == :first { row } else { standings.size }
+  0 <= row < standings.size
+    and standings[row] == :applies
+    and every rival in 0..rivals_end { rival == row or standings[rival].is_miss() }
 }
 
 // Whether these are the rows that apply, each once and in the table's order.
@@ -86,6 +79,8 @@ spec fn are_the_matches(standings: [Standing], listed: [Size]) -> Bool {
 // The rows that stand as wanted, in the table's order.
 pub fn rows_that(standings: [Standing], wanted: Standing) -> List<Size> {
   claim result == rows_among(standings, standings.size, wanted)
+  claim result.size == standings.count(standing => standing == wanted)
+  claim every at in 1..result.size { result[at - 1] < result[at] }
   claim every row in result { row < standings.size and standings[row] == wanted }
   claim every row in 0..standings.size {
     if standings[row] == wanted { result.has(row) }

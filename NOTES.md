@@ -23,3 +23,23 @@ SPEC.md leaves these open. Each has the answer that the program gives today.
 5. The near misses are exactly the rows that fail one test and pass all the others.
 6. A table sees the outcomes of the tables that feed it, wherever they are in the file. If one of
    those fails, nothing is made up in its place.
+
+## Other rules that a user would notice
+- Tables are reported in the order they ran, so each comes after those that feed it. A failed table
+  doesn't stop the others.
+- Rows are numbered from 1 within their table, not counting the heading.
+- Near misses are listed in the table's order, including those below a first match. A row that
+  fails one test and can't check another isn't one.
+- In a table that combines its rows, every row that applies is shown as deciding, even for a minimum
+  or a maximum. A list keeps the rows' order, and any repeats.
+- A number prints with the places that it was written with, and a sum with the most of any term.
+- The rules are checked before any case runs, and the first mistake found is reported with its line.
+  Mistakes include an empty range, a range without brackets, a number with commas, a test for a text
+  that the feeding table never gives, and a sum that could pass 18 whole digits.
+- A name or a CSV column that isn't an input is refused, so that a misspelling isn't taken for a
+  missing value. A case can't set an output.
+- Spaces around a case's values and column names are dropped. Blank lines in a CSV file are skipped,
+  so a case with one empty column is written `""`.
+- A CSV case with a wrong value is reported on standard error, and the rest still run. Broken CSV,
+  such as a row of the wrong length, ends the run there. A run that gets to the end of its file
+  prints a count of the cases on standard error.

@@ -56,13 +56,36 @@ pub type Test = any_of(List<Pattern>) | none_of(List<Pattern>) | is_blank | is_n
 
 pub type Answer = passes | fails_test | unknown
 
-// A list passes `any_of` if one of its items does, and `none_of` if they all do.
 pub fn Test.check(self, fact: read Fact?) -> Answer {
   // Whatever is missing neither passes a test nor fails it.
   claim (result == :unknown) == (fact is none)
 
   // A blank isn't zero, false or any other value, so it passes only the test that asks for it.
   claim if fact is some(:blank) { (result == :passes) == (self is :is_blank) }
+
+  // A value passes a cell's alternatives just if it fits one, and `not` just if it fits none.
+  claim if fact is some(:one(value)) {
+    (result == :passes) == match self {
+      :any_of(patterns) => any pattern in patterns { fits(value, pattern) }
+      :none_of(patterns) => every pattern in patterns { not fits(value, pattern) }
+      :is_blank => false
+      :is_not_blank => true
+    }
+  }
+
+  // A list passes `has` just if one of its items fits an alternative, and `not has` if none does.
+  claim if fact is some(:many(items)) {
+    (result == :passes) == match self {
+      :any_of(patterns) => any item in items {
+        any pattern in patterns { fits(item, pattern) }
+      }
+      :none_of(patterns) => every item in items {
+        every pattern in patterns { not fits(item, pattern) }
+      }
+      :is_blank => false
+      :is_not_blank => true
+    }
+  }
 
   known = fact else return :unknown
   does_pass = match self {
@@ -73,6 +96,16 @@ pub fn Test.check(self, fact: read Fact?) -> Answer {
   }
 
   if does_pass { :passes } else { :fails_test }
+}
+
+// Only numbers and dates are in ranges. A number counts by its value, however it was written.
+spec fn fits(value: Value, pattern: Pattern) -> Bool {
+  match (pattern, value) {
+    (:exactly(wanted), _) => value == wanted
+    (:within(range), :number(number)) => range.has(number.units)
+    (:within(range), :date(date)) => range.has(date.day_number())
+    (:within(_), :boolean(_) | :text(_)) => false
+  }
 }
 
 fn Fact.has_match(self, patterns: [Pattern]) -> Bool {

@@ -47,6 +47,14 @@ pub fn Value.position(self) -> i128? {
   }
 }
 
+// A range of dates follows the calendar, across the ends of months and years.
+pub proof fn positions_follow_the_calendar(first: time.Date, second: time.Date) {
+  spec first_position = Value.date(first).position() else 0
+  spec second_position = Value.date(second).position() else 0
+  claim (first_position < second_position)
+    == ((first.year, first.month, first.day) < (second.year, second.month, second.day))
+}
+
 pub Value is Shown {
   fn text(self) -> Text {
     match self {

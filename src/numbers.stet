@@ -14,6 +14,18 @@ pub fn Number.zero() -> Number { Number { units: 0, places: 0 } }
 
 // Reads a number such as 12, -3 or 4.50. Returns none for anything else, or for too many digits.
 pub fn Number.parse(text: Str) -> Number? {
+  spec is_negative = text.starts_with("-")
+  spec parts = text.bytes[if is_negative { 1 } else { 0 }..].cut('.')
+  spec decimals = parts.1 else "0".bytes
+  claim (result is not none) == (is_digit_run(parts.0) and is_digit_run(decimals))
+
+  // Every digit counts at its own place, so nothing is rounded.
+  claim if result is some(number) {
+    (if is_negative { -number.units } else { number.units })
+      == value_of_digits(parts.0, 10) * 10.power(18)
+        + value_of_digits(decimals, 10) * 10.power(18 - decimals.size)
+  }
+
   (whole, fraction) = text.trim_prefix("-").cut('.')
   var units = try digits_value(whole) * units_in_one, places: Places = 0
   if fraction is some(digits) {
@@ -24,7 +36,22 @@ pub fn Number.parse(text: Str) -> Number? {
   Number { units: if text.starts_with("-") { -units } else { units }, places }
 }
 
+spec fn is_digit_run(digits: [u8]) -> Bool {
+  1 <= digits.size <= 18 and every digit in digits { '0' <= digit <= '9' }
+}
+
+proof fn digits_are_bounded(digits: [u8]) {
+  claim if every digit in digits { '0' <= digit <= '9' } {
+    value_of_digits(digits, 10) < 10.power(digits.size)
+  }
+}
+
 fn digits_value(digits: Str) -> i128? {
+  claim (result is not none) == is_digit_run(digits)
+  claim if result is some(value) { value == value_of_digits(digits, 10) }
+
+  proof digits_are_bounded(digits)
+  proof power_grows_with_exponent(10, min(digits.size, 18), 18)
   if digits.size > max_digits { return none }
   i128(try digits.parse_digits(10))
 }

@@ -74,6 +74,11 @@ fn above(low: Edge) -> Pattern { :within(Range { low, high: :unbounded }) }
 
 // Reads what follows a range's opening bracket.
 fn read_range(edit scanner: Scanner, field: Field, includes_low: Bool) -> Range {
+  // An empty range would quietly pass its cases on to another row.
+  claim if succeeds {
+    any position: i128 { result.has(position) }
+  }
+
   low = read_position(edit scanner, field)
   if not scanner.eat_token("..") {
     fail mistake("a range has `..` between its ends, as in [1..5)")
@@ -85,11 +90,11 @@ fn read_range(edit scanner: Scanner, field: Field, includes_low: Bool) -> Range 
     fail mistake("a range ends with `]` to include its end, or `)` to leave it out")
   }
 
-  if low > high or (low == high and not (includes_low and includes_high)) {
-    fail mistake("no value can be in this range")
-  }
-
-  Range { low: edge(low, includes_low), high: edge(high, includes_high) }
+  // Positions are whole, so there's no value between two neighbors, such as a day and the next.
+  range = Range { low: edge(low, includes_low), high: edge(high, includes_high) }
+  lowest = if includes_low { low } else { low + 1 }
+  if not range.has(lowest) { fail mistake("no value can be in this range") }
+  range
 }
 
 fn edge(position: i128, is_included: Bool) -> Edge {

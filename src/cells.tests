@@ -39,6 +39,17 @@ test "dates have ranges too" {
     == "2026-12-01 2026-12-31"
 }
 
+test "a range between two neighbors is empty, unless it includes one of them" {
+  day = Field { name: "day", kind: :date }
+  near = "2026-12-30 2026-12-31 2027-01-01 2027-01-02"
+  expect refusal("(2026-12-31..2027-01-01)", day) == "no value can be in this range"
+  expect refusal("(0..0.000000000000000001)", weight) == "no value can be in this range"
+  expect passing("[2026-12-31..2027-01-01)", day, near) == "2026-12-31"
+  expect passing("(2026-12-31..2027-01-01]", day, near) == "2027-01-01"
+  expect passing("(2026-12-31..2027-01-02)", day, near) == "2027-01-01"
+  expect passing("[2027-01-01..2027-01-01]", day, near) == "2027-01-01"
+}
+
 test "commas give alternatives, and `not` rules out all of them" {
   expect passing("< 1, 3, (4..5]", weight, "0 1 3 4 5") == "0 3 5"
   expect passing("not < 1, 3, (4..5]", weight, "0 1 3 4 5") == "1 4"
@@ -61,6 +72,7 @@ test "a test that could be misread is refused" {
   expect refusal("> 1,000", weight).starts_with("write a number without commas")
   expect refusal("1..5", weight).starts_with("a range needs brackets")
   expect refusal(each("[5..1]", "[5..5)", "(5..5]"), weight) == "no value can be in this range"
+  expect refusal("[1, 5]", weight).starts_with("a range has `..` between its ends")
   expect refusal("[1..5", weight).starts_with("a range ends with")
   expect refusal(each("10-20", "[1...5]", "heavy"), weight).starts_with("weight has to be a number")
   expect refusal("> 1 < 5", weight).starts_with("didn't expect `< 5`")

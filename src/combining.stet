@@ -11,20 +11,7 @@ pub fn Combination.allows_no_rows(self) -> Bool { self is :sum | :list }
 
 pub fn Combination.combine(self, given: [Value]) -> Fact {
   require @allows_no_rows() or not given.is_empty()
-  claim if self == :only { result is :one(value) and value == given[0] }
-  claim if self == :list { result is :many(items) and items == given }
-  claim if self == :sum {
-    result is :one(:number(total)) and total.units == given.sum(value => exact_position(value))
-  }
-
-  claim if self is :min | :max { result is :one(value) and given.has(value) }
-  claim if self == :min and result is :one(least) {
-    every value in given { exact_position(least) <= exact_position(value) }
-  }
-
-  claim if self == :max and result is :one(greatest) {
-    every value in given { exact_position(greatest) >= exact_position(value) }
-  }
+  claim @gives(given, result)
 
   match self {
     :only => :one(given[0])
@@ -32,6 +19,22 @@ pub fn Combination.combine(self, given: [Value]) -> Fact {
     :min => :one(given.min_by(position_of) else panic("a row applies"))
     :max => :one(given.max_by(position_of) else panic("a row applies"))
     :list => :many(copy given)
+  }
+}
+
+// Whether this is the outcome of combining these values.
+pub spec fn Combination.gives(self, given: [Value], outcome: Fact) -> Bool {
+  match self {
+    :only => outcome is :one(value) and given.size > 0 and value == given[0]
+    :list => outcome is :many(items) and items == given
+    :sum =>
+      outcome is :one(:number(total)) and total.units == given.sum(value => exact_position(value))
+    :min => outcome is :one(least)
+      and given.has(least)
+      and every value in given { exact_position(least) <= exact_position(value) }
+    :max => outcome is :one(greatest)
+      and given.has(greatest)
+      and every value in given { exact_position(greatest) >= exact_position(value) }
   }
 }
 

@@ -26,9 +26,19 @@ pub fn Table.decide(self, facts: Facts) -> Decision {
 }
 
 fn Table.verdict(self, standings: [Standing]) -> Verdict {
-  // It's the policy's choice, except that an output may need at least one row.
-  claim result == @policy.choose(standings)
-    or (result == :no_match and @policy.choose(standings) == :decided([]))
+  // It's the policy's choice, except that only sums and lists can be decided by no rows.
+  spec choice = @policy.choose(standings)
+  spec has_only_totals = every output in @outputs { output.combination is :sum | :list }
+  claim result == if choice == :decided([]) and not has_only_totals { :no_match } else { choice }
+
+  // No row decides unless it applies, and "no row applies" means that every row has missed.
+  claim if result is :decided(chosen) {
+    every row in chosen { row < standings.size and standings[row] == :applies }
+  }
+
+  claim if result == :no_match {
+    every standing in standings { standing.is_miss() }
+  }
 
   verdict = @policy.choose(standings)
   needs_a_row = @outputs.any(output => not output.combination.allows_no_rows())
@@ -36,6 +46,12 @@ fn Table.verdict(self, standings: [Standing]) -> Verdict {
 }
 
 fn Table.outcomes(self, chosen: [Size]) -> List<Fact> {
+  // Each outcome combines its own column of the chosen rows, and of no others.
+  claim result.size == @outputs.size
+  claim every column, output in @outputs {
+    output.combination.gives(chosen.map(row => @rows[row].outputs[column]), result[column])
+  }
+
   List.filled_by(@outputs.size, column => {
     @outputs[column].combination.combine(chosen.map(row => @rows[row].outputs[column]))
   })

@@ -43,3 +43,14 @@ test "no rows have a sum, but no min or max" {
   expect fees(:all, :sum).decide(neither).outcomes == [:one(number("0"))]
   expect fees(:all, each(Combination.min, Combination.max)).decide(neither).verdict == :no_match
 }
+
+test "each output combines its own column, and one that needs a row fails the whole table" {
+  var table = fees(:all, :sum)
+  table.outputs.push(Output { name: "days", combination: :max })
+  table.rows[0].outputs.push(number("3"))
+  table.rows[1].outputs.push(number("4"))
+  expect table.decide(parcel(true, true)).outcomes == [:one(number("7.50")), :one(number("4"))]
+  expect table.decide(parcel(true, false)).outcomes == [:one(number("5")), :one(number("3"))]
+  expect table.decide(parcel(false, false))
+    == Decision { standings: [:near_miss, :near_miss], verdict: :no_match }
+}

@@ -32,6 +32,16 @@ pub fn Policy.choose(self, standings: [Standing]) -> Verdict {
   claim if self == :all { (result is :decided(_)) == not standings.has(:open) }
   claim if self == :all and result is :decided(chosen) { are_the_matches(standings, chosen) }
 
+  // A table that's held up names the open rows, except for those below a first match.
+  claim if result is :incomplete(named) {
+    every row in 0..standings.size {
+      named.has(row)
+        == (standings[row] == :open and not (self == :first and standings[..row].has(:applies)))
+    }
+  }
+
+  claim result.agrees_with(standings)
+
   match self {
     :first => choose_first(standings)
     :single => choose_single(standings)
@@ -57,6 +67,18 @@ fn choose_single(standings: [Standing]) -> Verdict {
 fn choose_all(standings: [Standing]) -> Verdict {
   open = rows_that(standings, :open)
   if open.is_empty() { :decided(rows_that(standings, :applies)) } else { :incomplete(open) }
+}
+
+// What holds of a verdict under any policy. The chosen rows are the first of those that apply.
+pub spec fn Verdict.agrees_with(self, standings: [Standing]) -> Bool {
+  applying = rows_among(standings, standings.size, :applies)
+  match self {
+    :decided(chosen) => chosen.is_prefix_of(applying)
+    :conflict(clashing) => clashing == applying
+    :incomplete(open) => open.size > 0
+      and every row in open { row < standings.size and standings[row] == :open }
+    :no_match => applying.size == 0
+  }
 }
 
 // A row's rivals are those above it in a first-match table, and otherwise all the others.

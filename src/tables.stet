@@ -10,7 +10,12 @@ pub data Table { name: Text, policy: Policy, outputs: List<Output>, rows: List<R
 
 // `standings` has an item for each row. `outcomes` has one for each output if the verdict is
 // `decided`, and is otherwise empty.
-pub data Decision { standings: List<Standing>, verdict: Verdict, outcomes: List<Fact> = [] }
+pub type Decision {
+  pub readonly standings: List<Standing>,
+  pub readonly verdict: Verdict,
+  pub readonly outcomes: List<Fact> = [],
+}
+  claim @verdict.agrees_with(@standings)
 
 pub fn Table.decide(self, facts: Facts) -> Decision {
   claim result.standings == @rows.map(row => row.standing(facts))
@@ -39,6 +44,8 @@ fn Table.verdict(self, standings: [Standing]) -> Verdict {
   claim if result == :no_match {
     every standing in standings { standing.is_miss() }
   }
+
+  claim result.agrees_with(standings)
 
   verdict = @policy.choose(standings)
   needs_a_row = @outputs.any(output => not output.combination.allows_no_rows())

@@ -19,6 +19,14 @@ pub data DraftTable {
   rows: List<DraftRow> = [],
 }
 
+pub spec fn DraftTable.tested_names(self) -> [Text] {
+  if @heading is some(heading) { heading.tested } else { [] }
+}
+
+pub spec fn DraftTable.output_names(self) -> [Text] {
+  if @heading is some(heading) { heading.outputs.map(output => output.field.name) } else { [] }
+}
+
 pub data Heading { line: Int, tested: List<Text>, outputs: List<OutputColumn> }
 
 pub data OutputColumn { field: Field, combination: Combination }

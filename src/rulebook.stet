@@ -1,14 +1,37 @@
 // Links a file's tables by the names of their outputs, and runs a case through them.
 import graph
 import ./cells
-import ./drafts { DraftRow, DraftTable, Heading, OutputColumn, RulesError }
+import ./drafts { Draft, DraftRow, DraftTable, Heading, OutputColumn, RulesError }
 import ./numbers
 import ./rows { Condition, Facts, Row }
 import ./tables { Decision, Output, Table }
 import ./values { Field, Value }
 
-// Each table comes after those that feed it.
 pub type Rulebook { pub readonly inputs: Map<Text, Field>, pub readonly tables: List<Table> }
+  claim has_distinct_names(@inputs, @tables)
+  claim is_in_order(@tables)
+
+// No output has the name of an input, or of another output.
+spec fn has_distinct_names(inputs: Map<Text, Field>, tables: [Table]) -> Bool {
+  every at, table in tables {
+    every column, output in table.outputs {
+      not inputs.has(output.name) and every other_at, other in tables {
+        every other_column, other_output in other.outputs {
+          if other_output.name == output.name { other_at == at and other_column == column }
+        }
+      }
+    }
+  }
+}
+
+// Each table comes after those that feed it: none tests its own output, or that of a later table.
+spec fn is_in_order(tables: [Table]) -> Bool {
+  every at, table in tables {
+    every later in at..tables.size {
+      every output in tables[later].outputs { not table.tests(output.name) }
+    }
+  }
+}
 
 // `facts` has the case's inputs and every outcome. `decisions` has an item for each table.
 pub data Run { facts: Facts, decisions: List<Decision> }
@@ -27,34 +50,86 @@ pub fn Rulebook.run(self, take inputs: Facts) -> Run {
 
 pub fn Run.is_decided(self) -> Bool { @decisions.all(decision => decision.verdict is :decided(_)) }
 
-// An input or an output. `source` is the position of the table that gives it, if one does.
-data Declaration { line: Int, field: Field, source: Size? }
+// An input or an output. An output has a `source`.
+data Declaration { line: Int, field: Field, source: Source? }
+
+// The positions of a table in the file, and of a column among its outputs.
+data Source { table: Size, column: Size }
 
 type Declarations = Map<Text, Declaration>
 
-pub fn load(text: Str) -> Rulebook {
-  draft = drafts.parse(text)
+pub fn load(text: Str) -> Rulebook { link(drafts.parse(text)) }
+
+fn link(draft: Draft) -> Rulebook {
+  // No table is left out.
+  claim if succeeds {
+    result.tables.size == draft.tables.size and every drafted in draft.tables {
+      any table in result.tables { table.name == drafted.name }
+    }
+  }
+
   if draft.tables.is_empty() { fail RulesError { line: 1, message: "there are no tables" } }
   check_table_names(draft.tables)
+
+  declared = declarations_in(draft)
+  built = draft.tables.map(table => build_table(table, declared))
+  order = run_order(draft.tables, declared)
+  Rulebook {
+    inputs: Map.of(draft.inputs, input => (input.field.name, input.field)),
+    tables: order.map(position => built[position]),
+  }
+}
+
+fn declarations_in(draft: Draft) -> Declarations {
+  claim if succeeds { is_keyed_by_name(result) }
+  claim if succeeds {
+    every input in draft.inputs { declares(result, input.field.name, none) }
+  }
+
+  claim if succeeds {
+    every at, table in draft.tables {
+      every column, name in table.output_names() {
+        declares(result, name, Source { table: at, column })
+      }
+    }
+  }
 
   var declared = Declarations()
   for input in draft.inputs {
     declare(edit declared, Declaration { line: input.line, field: input.field, source: none })
   }
 
-  for source, table in draft.tables {
-    heading = heading_of(table)
-    for column, output in heading.outputs {
-      field = narrowed(output.field, given_values(table, column))
-      declare(edit declared, Declaration { line: heading.line, field, source })
+  for at, table in draft.tables { declare_outputs(edit declared, table, at) }
+
+  declared
+}
+
+fn declare_outputs(edit declared: Declarations, table: DraftTable, at: Size) {
+  claim if succeeds and is_keyed_by_name(old declared) { is_keyed_by_name(declared) }
+  claim if succeeds {
+    every name, earlier in old declared { declares(declared, name, earlier.source) }
+  }
+
+  claim if succeeds {
+    every column, name in table.output_names() {
+      declares(declared, name, Source { table: at, column })
     }
   }
 
-  built = draft.tables.map(table => build_table(table, declared))
-  Rulebook {
-    inputs: Map.of(draft.inputs, input => (input.field.name, input.field)),
-    tables: run_order(draft.tables, declared).map(position => built[position]),
+  heading = heading_of(table)
+  for column, output in heading.outputs {
+    field = narrowed(output.field, given_values(table, column))
+    source = Source { table: at, column }
+    declare(edit declared, Declaration { line: heading.line, field, source })
   }
+}
+
+spec fn declares(declared: Declarations, name: Str, source: Source?) -> Bool {
+  declared.get(name) is some(declaration) and declaration.source == source
+}
+
+spec fn is_keyed_by_name(declared: Declarations) -> Bool {
+  every name, declaration in declared { declaration.field.name == name }
 }
 
 fn check_table_names(drafted: [DraftTable]) {
@@ -107,6 +182,18 @@ fn narrowed(field: Field, given: [Value]) -> Field {
 }
 
 fn build_table(table: DraftTable, declared: Declarations) -> Table {
+  proved require is_keyed_by_name(declared)
+  claim if succeeds { result.name == table.name }
+  claim if succeeds {
+    result.outputs.map(output => output.name) == table.output_names()
+  }
+
+  claim if succeeds {
+    every row in result.rows {
+      every condition in row.conditions { table.tested_names().has(condition.name) }
+    }
+  }
+
   heading = heading_of(table)
   tested = tested_columns(table, declared).map(declaration => declaration.field)
   Table {
@@ -121,6 +208,12 @@ fn build_table(table: DraftTable, declared: Declarations) -> Table {
 }
 
 fn tested_columns(table: DraftTable, declared: Declarations) -> List<Declaration> {
+  claim if succeeds {
+    result.size == table.tested_names().size and every column, name in table.tested_names() {
+      declared.get(name) is some(declaration) and identical(result[column], declaration)
+    }
+  }
+
   heading = heading_of(table)
   heading.tested.map(name => {
     declared.get(name) else fail RulesError {
@@ -131,6 +224,12 @@ fn tested_columns(table: DraftTable, declared: Declarations) -> List<Declaration
 }
 
 fn build_row(row: DraftRow, tested: [Field], outputs: [OutputColumn]) -> Row {
+  claim if succeeds {
+    every condition in result.conditions {
+      any field in tested { field.name == condition.name }
+    }
+  }
+
   var built = Row { line: row.line, conditions: [], outputs: [] }
   for column, field in tested {
     written = row.tests[column]
@@ -148,12 +247,28 @@ fn build_row(row: DraftRow, tested: [Field], outputs: [OutputColumn]) -> Row {
   built
 }
 
+// Returns the tables' positions in the file, in the order that they're to run.
 fn run_order(drafted: [DraftTable], declared: Declarations) -> List<Int> {
-  feeders = drafted.map(table => {
-    tested_columns(table, declared).filter_map(column => column.source.map(source => Int(source)))
-  })
+  claim if succeeds {
+    result.size == drafted.size and every position in result { 0 <= position < drafted.size }
+  }
 
-  order = graph.Graph.of_lists(feeders).reverse_toposort() catch cycle {
+  claim if succeeds {
+    every position in 0..drafted.size { result.has(position) }
+  }
+
+  claim if succeeds { result.all_distinct(position => position) }
+  claim if succeeds {
+    every at, position in result {
+      every name in drafted[position].tested_names() {
+        if declared.get(name)?.source is some(source) { result[..at].has(source.table) }
+      }
+    }
+  }
+
+  needs = graph.Graph.from_edges(drafted.size, links(drafted, declared))
+    else panic("each link is between two of the file's tables")
+  order = needs.reverse_toposort() catch cycle {
     circle = cycle.nodes.map(node => drafted[node].name)
     fail RulesError {
       line: drafted[cycle.nodes[0]].line,
@@ -161,5 +276,28 @@ fn run_order(drafted: [DraftTable], declared: Declarations) -> List<Int> {
     }
   }
 
-  order.map(position => Int(position))
+  positions = order.map(position => Int(position))
+  prove every position in 0..drafted.size { positions.has(position) }
+  proof pigeonhole(range_list(0, drafted.size), position => position, positions)
+  positions
+}
+
+// Pairs each table's position with that of each table that feeds it.
+fn links(drafted: [DraftTable], declared: Declarations) -> List<(Int, Int)> {
+  claim if succeeds {
+    every at, table in drafted {
+      every name in table.tested_names() {
+        if declared.get(name)?.source is some(source) { result.has((at, source.table)) }
+      }
+    }
+  }
+
+  var found = List<(Int, Int)>()
+  for at, table in drafted {
+    for column in tested_columns(table, declared) {
+      if column.source is some(source) { found.push((at, source.table)) }
+    }
+  }
+
+  found
 }

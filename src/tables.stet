@@ -8,6 +8,12 @@ pub data Output { name: Text, combination: Combination }
 
 pub data Table { name: Text, policy: Policy, outputs: List<Output>, rows: List<Row> }
 
+pub spec fn Table.tests(self, name: Str) -> Bool {
+  any row in @rows {
+    any condition in row.conditions { condition.name == name }
+  }
+}
+
 // `standings` has an item for each row. `outcomes` has one for each output if the verdict is
 // `decided`, and is otherwise empty.
 pub type Decision {

@@ -10,6 +10,8 @@ pub data CaseError { message: Text }
 
 // Reads arguments such as weight=2.
 pub fn from_arguments(book: Rulebook, arguments: [Text]) -> Facts {
+  claim if succeeds { book.are_inputs(result) }
+
   var given = Map<Text, Text>()
   for argument in arguments {
     (name, some(written)) = argument.cut('=')
@@ -39,6 +41,8 @@ pub fn open_csv(book: Rulebook, text: Str) -> csv.Reader {
 
 // Reads the row that the reader is on.
 pub fn from_row(book: Rulebook, reader: csv.Reader) -> Facts {
+  claim if succeeds { book.are_inputs(result) }
+
   facts_from(book, name => reader.get(name))
 }
 

@@ -67,3 +67,15 @@ pub proof fn standing_holds(row: Row, partial: Facts, fuller: Facts) {
   claim if row.standing(partial) == :applies { row.standing(fuller) == :applies }
   claim if row.standing(partial).is_miss() { row.standing(fuller).is_miss() }
 }
+
+// How a row stands depends only on what it tests.
+pub proof fn standing_ignores_the_rest(row: Row, facts: Facts, others: Facts) {
+  require every condition in row.conditions {
+    facts.get(condition.name) == others.get(condition.name)
+  }
+
+  claim row.standing(facts) == row.standing(others)
+
+  prove row.conditions.map(condition => condition.check(facts))
+    == row.conditions.map(condition => condition.check(others))
+}

@@ -1,6 +1,7 @@
 // Links a file's tables by the names of their outputs, and runs a case through them.
 import graph
 import ./cells
+import ./conditions { Fact }
 import ./drafts { Draft, DraftRow, DraftTable, Heading, OutputColumn, RulesError }
 import ./numbers
 import ./rows { Condition, Facts, Row }
@@ -37,15 +38,83 @@ spec fn is_in_order(tables: [Table]) -> Bool {
 pub data Run { facts: Facts, decisions: List<Decision> }
 
 pub fn Rulebook.run(self, take inputs: Facts) -> Run {
+  proved require @are_inputs(inputs)
+  claim is_run_of(@tables, old inputs, result)
+
+  spec given = inputs
   var run = Run { facts: inputs, decisions: [] }
-  for table in @tables {
+  for at, table in @tables {
+    invariant run.decisions.size == at
+    invariant every done in 0..at { @tables[done].comes_to(run.facts, run.decisions[done]) }
+    invariant every done in 0..at {
+      every column, output in @tables[done].outputs {
+        run.facts.get(output.name) == run.decisions[done].outcomes.get(column)
+      }
+    }
+
+    invariant every name: Text {
+      if every done in 0..at { not @tables[done].gives(name) } {
+        run.facts.get(name) == given.get(name)
+      }
+    }
+
     // A table that can't decide has no outcomes, so its outputs are missing for later tables.
     decision = table.decide(run.facts)
-    for column, outcome in decision.outcomes { run.facts[table.outputs[column].name] = outcome }
+    spec before = run.facts
+    record_outcomes(edit run.facts, table, decision.outcomes)
+    prove every done in 0..at { @tables[done].comes_to(run.facts, run.decisions[done]) } by {
+      tables.untested_facts_never_matter(@tables[done], before, run.facts, run.decisions[done])
+    }
+
+    proof tables.untested_facts_never_matter(table, before, run.facts, decision)
     run.decisions.push(decision)
   }
 
   run
+}
+
+fn record_outcomes(edit facts: Facts, table: Table, outcomes: [Fact]) {
+  proved require outcomes.size <= table.outputs.size
+  proved require every column, output in table.outputs {
+    every other in 0..column { table.outputs[other].name != output.name }
+  }
+
+  claim every column, output in table.outputs {
+    facts.get(output.name)
+      == if column < outcomes.size { some(outcomes[column]) } else { (old facts).get(output.name) }
+  }
+
+  claim every name: Text {
+    if not table.gives(name) { facts.get(name) == (old facts).get(name) }
+  }
+
+  for column, outcome in outcomes { facts[table.outputs[column].name] = outcome }
+}
+
+// A case can't set an output, which would stand in for the outcome of a table that failed.
+pub spec fn Rulebook.are_inputs(self, facts: Facts) -> Bool {
+  every name: Text {
+    if facts.has(name) { @inputs.has(name) }
+  }
+}
+
+// Nothing here depends on the order of the tables: each one is held to the facts at the run's end.
+spec fn is_run_of(tables: [Table], inputs: Facts, run: Run) -> Bool {
+  if run.decisions.size != tables.size { return false }
+  sees_its_feeders = every at, table in tables { table.comes_to(run.facts, run.decisions[at]) }
+
+  // An output is its own table's outcome, and is missing if that table failed.
+  has_the_outcomes = every at, table in tables {
+    every column, output in table.outputs {
+      run.facts.get(output.name) == run.decisions[at].outcomes.get(column)
+    }
+  }
+
+  keeps_the_rest = every name: Text {
+    if every table in tables { not table.gives(name) } { run.facts.get(name) == inputs.get(name) }
+  }
+
+  sees_its_feeders and has_the_outcomes and keeps_the_rest
 }
 
 pub fn Run.is_decided(self) -> Bool { @decisions.all(decision => decision.verdict is :decided(_)) }

@@ -8,6 +8,10 @@ pub data Output { name: Text, combination: Combination }
 
 pub data Table { name: Text, policy: Policy, outputs: List<Output>, rows: List<Row> }
 
+pub spec fn Table.gives(self, name: Str) -> Bool {
+  any output in @outputs { output.name == name }
+}
+
 pub spec fn Table.tests(self, name: Str) -> Bool {
   any row in @rows {
     any condition in row.conditions { condition.name == name }
@@ -24,16 +28,44 @@ pub type Decision {
   claim @verdict.agrees_with(@standings)
 
 pub fn Table.decide(self, facts: Facts) -> Decision {
-  claim result.standings == @rows.map(row => row.standing(facts))
-  claim result.verdict == @verdict(result.standings)
-
-  // A table that can't decide gives nothing.
-  claim result.outcomes == if result.verdict is :decided(chosen) { @outcomes(chosen) } else { [] }
+  claim @comes_to(facts, result)
+  claim result.outcomes.size == if result.verdict is :decided(_) { @outputs.size } else { 0 }
 
   standings = @rows.map(row => row.standing(facts))
   verdict = @verdict(standings)
   outcomes = if verdict is :decided(chosen) { @outcomes(chosen) } else { [] }
   Decision { standings, verdict, outcomes }
+}
+
+// Whether this is the table's decision, given these facts. A table that can't decide gives nothing.
+pub spec fn Table.comes_to(self, facts: Facts, decision: Decision) -> Bool {
+  decision.standings == @rows.map(row => row.standing(facts))
+    and decision.verdict == @verdict(decision.standings)
+    and if decision.verdict is :decided(chosen) {
+      @outcomes(chosen) returns _ and decision.outcomes == @outcomes(chosen)
+    } else {
+      decision.outcomes.is_empty()
+    }
+}
+
+// A decision depends only on what the table tests.
+pub proof fn untested_facts_never_matter(
+  table: Table,
+  facts: Facts,
+  others: Facts,
+  decision: Decision,
+) {
+  require every row in table.rows {
+    every condition in row.conditions { facts.get(condition.name) == others.get(condition.name) }
+  }
+
+  claim table.comes_to(facts, decision) == table.comes_to(others, decision)
+
+  prove every row in table.rows { row.standing(facts) == row.standing(others) } by {
+    rows.standing_ignores_the_rest(row, facts, others)
+  }
+
+  prove table.rows.map(row => row.standing(facts)) == table.rows.map(row => row.standing(others))
 }
 
 fn Table.verdict(self, standings: [Standing]) -> Verdict {

@@ -61,9 +61,16 @@ pub spec fn fills_in(partial: Facts, fuller: Facts) -> Bool {
   }
 }
 
+// The same, for just what this row tests.
+pub spec fn Row.is_filled_in(self, partial: Facts, fuller: Facts) -> Bool {
+  every condition in @conditions {
+    if partial.has(condition.name) { fuller.get(condition.name) == partial.get(condition.name) }
+  }
+}
+
 // Learning a missing value can only change how an open row stands.
 pub proof fn standing_holds(row: Row, partial: Facts, fuller: Facts) {
-  require fills_in(partial, fuller)
+  require row.is_filled_in(partial, fuller)
   claim if row.standing(partial) == :applies { row.standing(fuller) == :applies }
   claim if row.standing(partial).is_miss() { row.standing(fuller).is_miss() }
 }

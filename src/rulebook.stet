@@ -117,6 +117,46 @@ spec fn is_run_of(tables: [Table], inputs: Facts, run: Run) -> Bool {
   sees_its_feeders and has_the_outcomes and keeps_the_rest
 }
 
+// If a table decides while an input is missing, then it decides by the same rows, and gives the
+// same outcomes, whatever that input turns out to be. That holds at the end of a chain of any
+// length.
+pub proof fn missing_inputs_never_matter(book: Rulebook, partial: Facts, fuller: Facts) {
+  require book.are_inputs(partial), book.are_inputs(fuller), rows.fills_in(partial, fuller)
+  require book.run(partial) returns _, book.run(fuller) returns _
+
+  spec earlier = book.run(partial)
+  spec later = book.run(fuller)
+  claim rows.fills_in(earlier.facts, later.facts)
+  claim every at, decision in earlier.decisions { decision.stands_in(later.decisions[at]) }
+
+  decisions_stand(book, partial, fuller, earlier, later, book.tables.size)
+}
+
+// The same, for the first `count` tables.
+proof fn decisions_stand(
+  book: Rulebook,
+  partial: Facts,
+  fuller: Facts,
+  earlier: Run,
+  later: Run,
+  count: Int,
+) {
+  require rows.fills_in(partial, fuller), 0 <= count <= book.tables.size
+  require is_run_of(book.tables, partial, earlier), is_run_of(book.tables, fuller, later)
+  claim every at in 0..count { earlier.decisions[at].stands_in(later.decisions[at]) }
+
+  if count > 0 {
+    decisions_stand(book, partial, fuller, earlier, later, count - 1)
+    tables.missing_values_never_matter(
+      book.tables[count - 1],
+      earlier.facts,
+      later.facts,
+      earlier.decisions[count - 1],
+      later.decisions[count - 1],
+    )
+  }
+}
+
 pub fn Run.is_decided(self) -> Bool { @decisions.all(decision => decision.verdict is :decided(_)) }
 
 // An input or an output. An output has a `source`.

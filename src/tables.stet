@@ -102,18 +102,29 @@ fn Table.outcomes(self, chosen: [Size]) -> List<Fact> {
   })
 }
 
-// If a table decides while something is missing, then it decides by the same rows whatever the
-// missing values turn out to be. Its outcomes depend only on those rows.
-pub proof fn missing_values_never_matter(table: Table, partial: Facts, fuller: Facts) {
-  require rows.fills_in(partial, fuller)
+// Whether a later decision has the same deciding rows and outcomes, if this one has any.
+pub spec fn Decision.stands_in(self, later: Decision) -> Bool {
+  if @verdict is :decided(_) { later.verdict == @verdict and later.outcomes == @outcomes }
+}
 
-  spec earlier = table.rows.map(row => row.standing(partial))
-  spec later = table.rows.map(row => row.standing(fuller))
-  claim if table.verdict(earlier) is :decided(_) { table.verdict(later) == table.verdict(earlier) }
+// If a table decides while something that it tests is missing, then it decides in the same way
+// whatever the missing values turn out to be.
+pub proof fn missing_values_never_matter(
+  table: Table,
+  partial: Facts,
+  fuller: Facts,
+  earlier: Decision,
+  later: Decision,
+) {
+  require every row in table.rows { row.is_filled_in(partial, fuller) }
+  require table.comes_to(partial, earlier), table.comes_to(fuller, later)
+  claim earlier.stands_in(later)
 
-  prove every row in 0..table.rows.size { policies.can_become(earlier[row], later[row]) } by {
+  prove every row in 0..table.rows.size {
+    policies.can_become(earlier.standings[row], later.standings[row])
+  } by {
     rows.standing_holds(table.rows[row], partial, fuller)
   }
 
-  policies.decision_stands(table.policy, earlier, later)
+  policies.decision_stands(table.policy, earlier.standings, later.standings)
 }

@@ -60,6 +60,17 @@ fn check_is_input(book: Rulebook, name: Str) {
 }
 
 fn facts_from(book: Rulebook, written_for: fn(Str) -> Text?) -> Facts {
+  // An input that's left out is read as an empty one, and each other is read from its own text.
+  claim if succeeds {
+    every name, field in book.inputs {
+      if written_for(name) is some(written) {
+        result.get(name) == read_fact(field, unicode.trim(written))
+      } else {
+        result.get(name) == read_fact(field, "")
+      }
+    }
+  }
+
   var facts = Facts()
   for name, field in book.inputs {
     written = written_for(name) else ""
@@ -76,7 +87,11 @@ fn read_fact(field: Field, written: Str) -> Fact? {
     succeeds and if field.shape == :optional { result is some(:blank) } else { result is none }
   }
 
-  claim if succeeds and not written.is_empty() { result is some(:one(_)) }
+  claim if succeeds and not written.is_empty() {
+    result is some(:one(value)) and field.kind.parse(written) == value
+  }
+
+  claim fails == (not written.is_empty() and field.kind.parse(written) is none)
 
   if written.is_empty() {
     return if field.shape == :optional { :blank } else { none }

@@ -32,7 +32,8 @@ SPEC.md leaves these open. Each has the answer that the program gives today.
   fails one test and can't check another isn't one.
 - In a table that combines its rows, every row that applies is shown as deciding, even for a minimum
   or a maximum. A list keeps the rows' order, and any repeats.
-- A number prints with the places that it was written with, and a sum with the most of any term.
+- A number prints with the places that it was written with, and a sum with the most of any term. Of
+  equal numbers, such as 0.3 and 0.300, a minimum or a maximum is the first row's.
 - The rules are checked before any case runs, and the first mistake found is reported with its line.
   Mistakes include an empty range, a range without brackets, a number with commas, a test for a text
   that the feeding table never gives, and a sum that could pass 18 whole digits.

@@ -1,5 +1,8 @@
 // These tests run the real main on a simulated machine.
+import random
 import server/scenarios { CommandResult, run_command }
+import ./mixed_model
+import ./mixed_rules
 
 const shipping: [u8] = embed "../examples/shipping.rules"
 const parcels: [u8] = embed "../examples/parcels.csv"
@@ -161,5 +164,39 @@ test "a file of cases that can't be understood is refused" with scenarios {
     expect (result.exit_code, outcomes(result).size) == (2, 2)
     expect result.stderr
       == "decide: line 3 of the cases: a row has a different number of cells than the header\n"
+  })
+}
+
+fn csv_line(cells: [Text]) -> Text {
+  "{cells.map(cell => "\"{cell.replace("\"", "\"\"")}\"").join(",")}\n"
+}
+
+test "a drawn file of cases gives the model's reports, count and exit code" (seed: u64)
+    with scenarios {
+  var rng = random.new(seed)
+  rules = mixed_rules.draw_rules(edit rng)
+  order = mixed_model.checked_order(rules)
+
+  // The columns are in any order, and an input may have none.
+  var columns: List<Int> = [0, 1, 2]
+  rng.shuffle(edit columns)
+  if rng.below(4) == 0 { _ = columns.pop() }
+
+  var input = csv_line(columns.map(column => rules.inputs[column].name))
+  var expected = CommandResult {}, failed = 0
+  count = rng.below(6)
+  for index in 0..count {
+    drawn = rules.draw_case(edit rng)
+    given = List.filled_by(drawn.size, at => if columns.has(at) { drawn[at] } else { none })
+    input += csv_line(columns.map(column => given[column]?.in_case else ""))
+    predicted = mixed_model.predict(rules, given, "Case (line {index + 2})", order)
+    expected.stdout += "{predicted.report}\n"
+    if not predicted.is_decided { failed += 1 }
+  }
+
+  expected.stderr = "{count - failed} decided, {failed} failed, 0 unreadable\n"
+  expected.exit_code = if failed > 0 { 1 } else { 0 }
+  scenarios.run(main, autostart: false, files: [("rules", rules.text.bytes)], () => {
+    expect run_command("rules --cases -", input: input) == expected
   })
 }

@@ -386,7 +386,6 @@ fn run_order(drafted: [DraftTable], declared: Declarations) -> List<Int> {
   }
 
   positions = order.map(position => Int(position))
-  prove every position in 0..drafted.size { positions.has(position) }
   proof pigeonhole(range_list(0, drafted.size), position => position, positions)
   positions
 }

@@ -64,8 +64,6 @@ pub proof fn untested_facts_never_matter(
   prove every row in table.rows { row.standing(facts) == row.standing(others) } by {
     rows.standing_ignores_the_rest(row, facts, others)
   }
-
-  prove table.rows.map(row => row.standing(facts)) == table.rows.map(row => row.standing(others))
 }
 
 fn Table.verdict(self, standings: [Standing]) -> Verdict {

@@ -85,3 +85,11 @@ test "a test that could be misread is refused" {
   expect refusal("has a", city).starts_with("`has` is for lists")
   expect refusal("a", Field { ..city, shape: :list }).starts_with("city is a list")
 }
+
+test "the end of a cell is never dropped" {
+  expect refusal("blank, Oslo", Field { ..city, shape: :optional })
+    .starts_with("didn't expect `, Oslo`")
+  expect refusal(`"New York`, city) == "a quote isn't closed"
+  expect parse_value(each("New York", "Oslo, Bergen"), city) fails Mistake { .. }
+  expect parse_value(each("1,000", "5 + 2", "1..5"), weight) fails Mistake { .. }
+}

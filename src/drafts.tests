@@ -37,6 +37,9 @@ test "a wrong declaration is refused" {
   expect refusal("input weight number") == "1: expected `:` after weight, but found `number`"
   expect refusal("input weight: float").starts_with("1: a type is")
   expect refusal("input code: one of A#1, B").starts_with("1: didn't expect `#1, B`")
+  expect refusal("input -n: number") == "1: a name can't begin with `-`, as an option does"
+  expect refusal("table t: first\n|| b: number of days |").starts_with("2: didn't expect `of days`")
+  expect refusal("table t: all\n|| b: sum number |").starts_with("2: expected `of`")
   expect refusal("table fees: any").starts_with("1: a table's policy is")
   expect refusal("| a || b |") == "1: a row has to come after a `table` line"
 }
@@ -53,6 +56,8 @@ test "a row has to fit its heading" {
   top = "table t: first\n| a | b || c: text |\n"
   expect refusal(top + "| 1 || x | y |")
     == "3: the heading has 2 tests and 1 output, but this row has 1 test and 2 outputs"
+  expect refusal(top + each("| 1 || x |", "| 1 | 2 | 3 || x |", "| 1 | 2 ||", "| 1 | 2 || x | y |"))
+    .starts_with("3: the heading has 2 tests and 1 output, but")
   expect refusal(top + each("| 1 | 2 | x |", "|")).starts_with("3: a row needs `||`")
   expect refusal(top + each("| 1 |  || x |", "| 1 || 2 || x |")).starts_with("3: a cell is empty")
   expect refusal(top + "| 1 | 2 || x") == "3: a row has to end with `|`"

@@ -84,6 +84,14 @@ test "a case can't forge a line of the report" with scenarios {
   with_tool(() => {
     expect run_command("shipping 'coupon=a\n\u{1b}b'").stdout
       .contains("coupon = a\u{fffd}\u{fffd}b\n")
+    expect run_command("discounts 'member=a\n\u{1b}b'")
+      == refused("member has to be true or false, but got `a\u{fffd}\u{fffd}b`")
+  })
+}
+
+test "a text may have an equals sign or a quote in it" with scenarios {
+  with_tool(() => {
+    expect run_command(`shipping 'coupon=a="b"'`).stdout.lines()[0].ends_with(`coupon = "a=""b"""`)
   })
 }
 
@@ -149,6 +157,15 @@ test "a case with a wrong value is reported, and the others run" with scenarios 
   })
 }
 
+test "a wrong value gives exit code 2, even if another case failed" with scenarios {
+  with_tool(() => {
+    result = run_command("discounts --cases -", input: "case,total\n a ,1\nb,x\n")
+    expect outcomes(result)
+      == ["Case (a): total = 1, member is missing", "  discount (single): FAILED, needs member"]
+    expect result.exit_code == 2
+  })
+}
+
 test "a file of cases that can't be understood is refused" with scenarios {
   with_tool(() => {
     command = "discounts --cases -"
@@ -156,6 +173,8 @@ test "a file of cases that can't be understood is refused" with scenarios {
     expect run_command(command, input: [0xff]) == refused("-: it isn't UTF-8 text")
     expect run_command(command, input: "total,membr\n1,yes\n")
       == refused("`membr` isn't an input. The rules have total, member")
+    expect run_command(command, input: "total,percent\n1,5\n")
+      == refused("`percent` isn't an input. The rules have total, member")
     expect run_command(command, input: "total, total\n1,2\n").exit_code == 2
     expect run_command("discounts total=1 --cases -").stderr.contains("but not both")
 

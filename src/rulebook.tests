@@ -72,3 +72,9 @@ test "a sum that could overflow is refused before any case runs" {
   expect refusal("table t: all\n|| x: sum of number |\n|| 999999999999999999 |\n|| 1 |")
     == "2: x could add up to more than 18 digits"
 }
+
+test "large numbers are accepted where they aren't added up" {
+  combination = each("min", "max", "list")
+  expect refusal("table t: all\n|| x: {combination} of number |\n|| 999999999999999999 |\n|| 1 |")
+    == "accepted"
+}

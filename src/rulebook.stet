@@ -1,4 +1,6 @@
-// Links a file's tables by the names of their outputs, and runs a case through them.
+// A file's tables once they're linked, and how a case runs through them.
+part linking
+
 import graph
 import ./cells
 import ./conditions { Fact }
@@ -158,254 +160,3 @@ proof fn decisions_stand(
 }
 
 pub fn Run.is_decided(self) -> Bool { @decisions.all(decision => decision.verdict is :decided(_)) }
-
-// An input or an output. An output has a `source`.
-data Declaration { line: Int, field: Field, source: Source? }
-
-// The positions of a table in the file, and of a column among its outputs.
-data Source { table: Size, column: Size }
-
-type Declarations = Map<Text, Declaration>
-
-pub fn load(text: Str) -> Rulebook { link(drafts.parse(text)) }
-
-fn link(draft: Draft) -> Rulebook {
-  // No table is left out.
-  claim if succeeds {
-    result.tables.size == draft.tables.size and every drafted in draft.tables {
-      any table in result.tables { table.name == drafted.name }
-    }
-  }
-
-  if draft.tables.is_empty() { fail RulesError { line: 1, message: "there are no tables" } }
-  check_table_names(draft.tables)
-
-  declared = declarations_in(draft)
-  built = draft.tables.map(table => build_table(table, declared))
-  order = run_order(draft.tables, declared)
-  Rulebook {
-    inputs: Map.of(draft.inputs, input => (input.field.name, input.field)),
-    tables: order.map(position => built[position]),
-  }
-}
-
-fn declarations_in(draft: Draft) -> Declarations {
-  claim if succeeds { is_keyed_by_name(result) }
-  claim if succeeds {
-    every input in draft.inputs { declares(result, input.field.name, none) }
-  }
-
-  claim if succeeds {
-    every at, table in draft.tables {
-      every column, name in table.output_names() {
-        declares(result, name, Source { table: at, column })
-      }
-    }
-  }
-
-  var declared = Declarations()
-  for input in draft.inputs {
-    declare(edit declared, Declaration { line: input.line, field: input.field, source: none })
-  }
-
-  for at, table in draft.tables { declare_outputs(edit declared, table, at) }
-
-  declared
-}
-
-fn declare_outputs(edit declared: Declarations, table: DraftTable, at: Size) {
-  claim if succeeds and is_keyed_by_name(old declared) { is_keyed_by_name(declared) }
-  claim if succeeds {
-    every name, earlier in old declared { declares(declared, name, earlier.source) }
-  }
-
-  claim if succeeds {
-    every column, name in table.output_names() {
-      declares(declared, name, Source { table: at, column })
-    }
-  }
-
-  heading = heading_of(table)
-  for column, output in heading.outputs {
-    field = narrowed(output.field, given_values(table, column))
-    source = Source { table: at, column }
-    declare(edit declared, Declaration { line: heading.line, field, source })
-  }
-}
-
-spec fn declares(declared: Declarations, name: Str, source: Source?) -> Bool {
-  declared.get(name) is some(declaration) and declaration.source == source
-}
-
-spec fn is_keyed_by_name(declared: Declarations) -> Bool {
-  every name, declaration in declared { declaration.field.name == name }
-}
-
-fn check_table_names(drafted: [DraftTable]) {
-  var names = Set<Text>()
-  for table in drafted {
-    if not names.add(table.name) {
-      fail RulesError { line: table.line, message: "there's already a table named {table.name}" }
-    }
-  }
-}
-
-fn heading_of(table: DraftTable) -> read Heading {
-  if table.heading is some(heading) and not table.rows.is_empty() { return heading }
-  fail RulesError { line: table.line, message: "{table.name} needs a heading and a row under it" }
-}
-
-fn declare(edit declared: Declarations, take declaration: Declaration) {
-  name = declaration.field.name
-  if declared.get(name) is some(other) {
-    message = "{name} is also declared on line {other.line}"
-    fail RulesError { line: declaration.line, message }
-  }
-
-  declared[name] = declaration
-}
-
-fn given_values(table: DraftTable, column: Size) -> List<Value> {
-  heading = heading_of(table)
-  output = heading.outputs[column]
-  given = table.rows.map(row => given_value(row, column, output))
-  amounts = given.filter_map(value => if value is :number(amount) { some(amount) } else { none })
-  if output.combination == :sum and not numbers.can_be_totaled(amounts) {
-    message = "{output.field.name} could add up to more than {numbers.max_digits} digits"
-    fail RulesError { line: heading.line, message }
-  }
-
-  given
-}
-
-fn given_value(row: DraftRow, column: Size, output: OutputColumn) -> Value {
-  cells.parse_value(row.outputs[column], output.field) catch e {
-    fail RulesError { line: row.line, message: e.message }
-  }
-}
-
-// A text output can only be what its rows give, so a misspelled test of it can be refused.
-fn narrowed(field: Field, given: [Value]) -> Field {
-  if field.kind is not :text { return field }
-  Field { ..field, kind: :choice(Set.of(given.map(value => "{value}"))) }
-}
-
-fn build_table(table: DraftTable, declared: Declarations) -> Table {
-  proved require is_keyed_by_name(declared)
-  claim if succeeds { result.name == table.name }
-  claim if succeeds {
-    result.outputs.map(output => output.name) == table.output_names()
-  }
-
-  claim if succeeds {
-    every row in result.rows {
-      every condition in row.conditions { table.tested_names().has(condition.name) }
-    }
-  }
-
-  heading = heading_of(table)
-  tested = tested_columns(table, declared).map(declaration => declaration.field)
-  Table {
-    name: table.name,
-    policy: table.policy,
-    outputs: heading.outputs.map(each => Output {
-      name: each.field.name,
-      combination: each.combination,
-    }),
-    rows: table.rows.map(row => build_row(row, tested, heading.outputs)),
-  }
-}
-
-fn tested_columns(table: DraftTable, declared: Declarations) -> List<Declaration> {
-  claim if succeeds {
-    result.size == table.tested_names().size and every column, name in table.tested_names() {
-      declared.get(name) is some(declaration) and identical(result[column], declaration)
-    }
-  }
-
-  heading = heading_of(table)
-  heading.tested.map(name => {
-    declared.get(name) else fail RulesError {
-      line: heading.line,
-      message: "`{name}` is neither an input nor a table's output",
-    }
-  })
-}
-
-fn build_row(row: DraftRow, tested: [Field], outputs: [OutputColumn]) -> Row {
-  claim if succeeds {
-    every condition in result.conditions {
-      any field in tested { field.name == condition.name }
-    }
-  }
-
-  var built = Row { line: row.line, conditions: [], outputs: [] }
-  for column, field in tested {
-    written = row.tests[column]
-    parsed = cells.parse_test(written, field) catch e {
-      fail RulesError { line: row.line, message: e.message }
-    }
-
-    if parsed is some(test) {
-      built.conditions.push(Condition { name: field.name, test, written })
-    }
-  }
-
-  for column, output in outputs { built.outputs.push(given_value(row, column, output)) }
-
-  built
-}
-
-// Returns the tables' positions in the file, in the order that they're to run.
-fn run_order(drafted: [DraftTable], declared: Declarations) -> List<Int> {
-  claim if succeeds {
-    result.size == drafted.size and every position in result { 0 <= position < drafted.size }
-  }
-
-  claim if succeeds {
-    every position in 0..drafted.size { result.has(position) }
-  }
-
-  claim if succeeds { result.all_distinct(position => position) }
-  claim if succeeds {
-    every at, position in result {
-      every name in drafted[position].tested_names() {
-        if declared.get(name)?.source is some(source) { result[..at].has(source.table) }
-      }
-    }
-  }
-
-  needs = graph.Graph.from_edges(drafted.size, links(drafted, declared))
-    else panic("each link is between two of the file's tables")
-  order = needs.reverse_toposort() catch cycle {
-    circle = cycle.nodes.map(node => drafted[node].name)
-    fail RulesError {
-      line: drafted[cycle.nodes[0]].line,
-      message: "a table can't feed itself, but {circle.join(" needs ")} needs {circle[0]}",
-    }
-  }
-
-  positions = order.map(position => Int(position))
-  proof pigeonhole(range_list(0, drafted.size), position => position, positions)
-  positions
-}
-
-// Pairs each table's position with that of each table that feeds it.
-fn links(drafted: [DraftTable], declared: Declarations) -> List<(Int, Int)> {
-  claim if succeeds {
-    every at, table in drafted {
-      every name in table.tested_names() {
-        if declared.get(name)?.source is some(source) { result.has((at, source.table)) }
-      }
-    }
-  }
-
-  var found = List<(Int, Int)>()
-  for at, table in drafted {
-    for column in tested_columns(table, declared) {
-      if column.source is some(source) { found.push((at, source.table)) }
-    }
-  }
-
-  found
-}

@@ -8,7 +8,13 @@ pub type Facts = Map<Text, Fact>
 // `written` is the test as the table's author wrote it, for reports.
 pub data Condition { name: Text, test: Test, written: Text }
 
-pub fn Condition.check(self, facts: Facts) -> Answer { @test.check(facts.get(@name)) }
+pub fn Condition.check(self, facts: Facts) -> Answer {
+  // A test looks at its own column's value, and can't tell just when that's missing.
+  claim (result == :unknown) == not facts.has(@name)
+  claim if facts.get(@name) is some(fact) { result == @test.check(fact) }
+
+  @test.check(facts.get(@name))
+}
 
 // A cell that accepts anything has no Condition. `outputs` has a value for each output column.
 pub data Row { line: Int, conditions: List<Condition>, outputs: List<Value> }

@@ -48,12 +48,15 @@ pub fn Rulebook.run(self, take inputs: Facts) -> Run {
   for at, table in @tables {
     invariant run.decisions.size == at
     invariant every done in 0..at { @tables[done].comes_to(run.facts, run.decisions[done]) }
+
+    // No table overwrites an earlier one's outcomes, since their outputs have different names.
     invariant every done in 0..at {
       every column, output in @tables[done].outputs {
         run.facts.get(output.name) == run.decisions[done].outcomes.get(column)
       }
     }
 
+    // So the outputs of this table and of later ones are still missing.
     invariant every name: Text {
       if every done in 0..at { not @tables[done].gives(name) } {
         run.facts.get(name) == given.get(name)
@@ -64,6 +67,8 @@ pub fn Rulebook.run(self, take inputs: Facts) -> Run {
     decision = table.decide(run.facts)
     spec before = run.facts
     record_outcomes(edit run.facts, table, decision.outcomes)
+
+    // Neither this table nor an earlier one tests the new outcomes, so their decisions still hold.
     prove every done in 0..at { @tables[done].comes_to(run.facts, run.decisions[done]) } by {
       tables.untested_facts_never_matter(@tables[done], before, run.facts, run.decisions[done])
     }

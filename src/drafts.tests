@@ -63,3 +63,8 @@ test "a row has to fit its heading" {
   expect refusal(top + "| 1 | 2 || x") == "3: a row has to end with `|`"
   expect refusal(top + `| 1 | "2 || x |`) == "3: a quote isn't closed"
 }
+
+test "a comment that ends in a lone CR doesn't hide the row after it" {
+  text = "table t: first\n| n || fee: number |\n# heavy\r| > 10 || 50 |\n| - || 5 |\n"
+  expect refusal(text) == "3: a line has to end with LF or CR LF, but this one has U+000D in it"
+}

@@ -1,3 +1,6 @@
+import random
+import ./mixed_rules
+
 fn refusal(text: Str) -> Text {
   _ = parse(text) catch e { return "{e.line}: {e.message}" }
   "accepted"
@@ -67,4 +70,45 @@ test "a row has to fit its heading" {
 test "a comment that ends in a lone CR doesn't hide the row after it" {
   text = "table t: first\n| n || fee: number |\n# heavy\r| > 10 || 50 |\n| - || 5 |\n"
   expect refusal(text) == "3: a line has to end with LF or CR LF, but this one has U+000D in it"
+}
+
+// What a file declares, without its line numbers.
+fn contents(draft: Draft) -> (List<Field>, List<List<List<Text>>>) {
+  (
+    draft.inputs.map(input => input.field),
+    draft.tables.map(table => table.rows.map(row => row.tests + row.outputs)),
+  )
+}
+
+// Unicode's line breaks (UAX #14), any of which an editor may show as the end of a line.
+const line_breaks: List<Text> = [
+  "\n",
+  "\r\n",
+  "\r",
+  "\u{b}",
+  "\u{c}",
+  "\u{85}",
+  "\u{2028}",
+  "\u{2029}",
+]
+
+test "however a line ends, a file that's accepted has lost nothing" (seed: u64) {
+  var rng = random.new(seed)
+  plain = mixed_rules.draw_rules(edit rng).text
+  lines = plain.lines()
+  odd_line = rng.below(lines.size)
+  odd_break = line_breaks[rng.below(line_breaks.size)]
+
+  var text = ""
+  for at, line in lines {
+    comment = if rng.below(2) == 0 { " # a comment" } else { "" }
+    text += "{line}{comment}{if at == odd_line { odd_break[..] } else { "\n" }}"
+  }
+
+  draft = parse(text) catch _ {
+    expect not odd_break.ends_with("\n")
+    return
+  }
+
+  expect contents(draft) == contents(parse(plain))
 }

@@ -40,13 +40,26 @@ pub fn parse(text: Str) -> Draft {
   var draft = Draft {}
   for index, content in text.trim_prefix("\u{feff}").lines() {
     line = index + 1
-    draft.add_line(line, unicode.trim(without_comment(content))) catch e {
+    draft.add_line(line, statement_in(content)) catch e {
       fail RulesError { line, message: e.message }
     }
   }
 
   draft
 }
+
+// Returns a line without its comment, or the spaces around it.
+fn statement_in(content: Str) -> Str {
+  // An editor may show what follows such a break as a line of its own, which a comment would hide.
+  if unicode.trim(content).chars.first_where(is_line_break) is some(found) {
+    code = Int(found).hex(4).upper_ascii()
+    fail mistake("a line has to end with LF or CR LF, but this one has U+{code} in it")
+  }
+
+  unicode.trim(without_comment(content))
+}
+
+fn is_line_break(c: Char) -> Bool { c is '\n'..='\r' | '\u{85}' | '\u{2028}' | '\u{2029}' }
 
 // A comment begins at a # that starts a word and isn't in quotes.
 fn without_comment(content: Str) -> Str {

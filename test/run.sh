@@ -38,6 +38,22 @@ expect_text out 'FAILED, rows 2 and 3 both apply'
 expect_exit 1 "$PROGRAM" fees.rules
 expect_text out 'FAILED, needs weight'
 
+cat > cities.rules <<'RULES'
+input city: text
+
+table fees: first
+| city   || fee: number |
+| Zürich || 2.00        |
+| -      || 9.00        |
+RULES
+
+expect_exit 0 "$PROGRAM" cities.rules city=Zürich
+expect_text out 'fees (first): fee = 2.00'
+
+# The same city in Latin-1.
+expect_exit 2 "$PROGRAM" cities.rules "$(printf 'city=Z\374rich')"
+expect_text err "isn't UTF-8 text"
+
 expect_exit 2 "$PROGRAM" missing
 expect_text err 'no such file or folder'
 

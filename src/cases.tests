@@ -1,0 +1,24 @@
+import system
+
+const one_text = "input city: text\ntable t: first\n|| fee: number |\n|| 1 |"
+
+// These return none for a case that's refused.
+fn as_argument(book: Rulebook, typed: [u8]) -> Facts? {
+  from_arguments(book, [system.decode_file_name(concat(["city=", typed]))]) catch _ { return none }
+}
+
+fn as_csv(book: Rulebook, typed: [u8]) -> Facts? {
+  text = try concat(["city\n\"", typed.replace("\"", "\"\""), "\"\n"]).into_text()
+  var reader = open_csv(book, text)
+  expect reader.next()
+  from_row(book, reader) catch _ { return none }
+}
+
+test "any bytes mean the same in an argument as in a CSV file" (raw: List<u8>, text: Text) {
+  book = rulebook.load(one_text)
+
+  // The last is valid text that looks like the escape for a byte that isn't.
+  for typed in [raw, copy text.bytes, concat([text, "\u{10fefc}"])] {
+    expect as_argument(book, typed) == as_csv(book, typed)
+  }
+}

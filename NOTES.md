@@ -39,6 +39,7 @@ SPEC.md leaves these open. Each has the answer that the program gives today.
   that the feeding table never gives, and a sum that could pass 18 whole digits.
 - A line of the rules ends with LF or CR LF. Any other line break inside one, such as a lone CR, is
   refused, even in a comment or in quotes.
+- The rules, a file of cases and a case's arguments are refused unless they're UTF-8.
 - A name or a CSV column that isn't an input is refused, so that a misspelling isn't taken for a
   missing value. A case can't set an output.
 - Spaces around a case's values and column names are dropped. Blank lines in a CSV file are skipped,

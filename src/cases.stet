@@ -1,5 +1,6 @@
 // Turns what a user gave for a case into facts.
 import csv
+import system
 import unicode
 import ./conditions { Fact }
 import ./rows { Facts }
@@ -13,7 +14,10 @@ pub fn from_arguments(book: Rulebook, arguments: [Text]) -> Facts {
   claim if succeeds { book.are_inputs(result) }
 
   var given = Map<Text, Text>()
-  for argument in arguments {
+  for escaped in arguments {
+    // Bytes that aren't UTF-8 arrive as escapes, which would quietly miss the row meant for them.
+    argument = system.raw_name_bytes(escaped).into_text()
+      else fail CaseError { message: "`{escaped}` isn't UTF-8 text" }
     (name, some(written)) = argument.cut('=')
       else fail CaseError { message: "expected NAME=VALUE, but got `{argument}`" }
     check_is_input(book, name)

@@ -1,5 +1,3 @@
-import system
-
 const one_text = "input city: text\ntable t: first\n|| fee: number |\n|| 1 |"
 
 // These return none for a case that's refused.

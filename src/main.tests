@@ -186,6 +186,14 @@ test "a file of cases that can't be understood is refused" with scenarios {
   })
 }
 
+test "a second file of cases is refused, and doesn't take the place of the first" with scenarios {
+  with_tool(() => {
+    input = "weight,zone,value,fragile\n2,home,15,no\n"
+    expect run_command("shipping --cases parcels --cases -", input: input)
+      == refused("--cases was given twice (see --help)")
+  })
+}
+
 fn csv_line(cells: [Text]) -> Text {
   "{cells.map(cell => "\"{cell.replace("\"", "\"\"")}\"").join(",")}\n"
 }

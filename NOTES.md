@@ -41,7 +41,7 @@ SPEC.md leaves these open. Each has the answer that the program gives today.
   refused, even in a comment or in quotes.
 - The rules, a file of cases and a case's arguments are refused unless they're UTF-8.
 - A name or a CSV column that isn't an input is refused, so that a misspelling isn't taken for a
-  missing value. A case can't set an output.
+  missing value. A case can't set an output. An input or `--cases` that's given twice is refused.
 - Spaces around a case's values and column names are dropped. Blank lines in a CSV file are skipped,
   so a case with one empty column is written `""`.
 - A CSV case with a wrong value is reported on standard error, and the rest still run. Broken CSV,

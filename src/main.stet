@@ -69,7 +69,7 @@ fn complain(message: Str) {
 }
 
 fn main() -> u8 {
-  options = cli.read<Options>("decide") catch e { return cli.report(e) }
+  options = cli.read<Options>("decide", reject_repeats: true) catch e { return cli.report(e) }
   tally = run_cases(options) catch failure {
     complain(match failure {
       drafts.RulesError(e) => "{options.rules.text()}:{e.line}: {e.message}"

@@ -78,3 +78,8 @@ test "large numbers are accepted where they aren't added up" {
   expect refusal("table t: all\n|| x: {combination} of number |\n|| 999999999999999999 |\n|| 1 |")
     == "accepted"
 }
+
+test "words in Hindi and Thai can be names, and need no quotes as text" {
+  book = load("input वज़न: number\ntable ค่าส่ง: first\n| वज़न || देश: text |\n| > 1 || भारत |")
+  expect book.run(Map.of_pairs([("वज़न", number("2"))])).facts.get("देश") == :one(:text("भारत"))
+}

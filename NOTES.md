@@ -37,6 +37,7 @@ SPEC.md leaves these open. Each has the answer that the program gives today.
 - The rules are checked before any case runs, and the first mistake found is reported with its line.
   Mistakes include an empty range, a range without brackets, a number with commas, a test for a text
   that the feeding table never gives, and a sum that could pass 18 whole digits.
+- A name, or a text without quotes, has the letters, marks and digits of any script, and `_ - . /`.
 - A line of the rules ends with LF or CR LF. Any other line break inside one, such as a lone CR, is
   refused, even in a comment or in quotes.
 - The rules, a file of cases and a case's arguments are refused unless they're UTF-8.

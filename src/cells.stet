@@ -144,17 +144,20 @@ fn read_quoted(edit scanner: Scanner) -> Text {
   text
 }
 
-// A word has few symbols, so that an operator from another language, such as != or *, is refused
-// and not taken for text.
 pub fn read_word(edit scanner: Scanner) -> Text {
   _ = scanner.skip_to_token()
-  (run, _) = unicode.split_prefix_where(
-    scanner.rest,
-    c => unicode.is_letter(c) or c is '0'..='9' | '_' | '-' | '.' | '/',
-  )
+  (run, _) = unicode.split_prefix_where(scanner.rest, is_in_word)
   word: Text = run.cut_text("..").0
   _ = scanner.eat(word)
   word
+}
+
+// A word has few symbols, so that an operator from another language, such as != or *, is refused
+// and not taken for text. Many scripts write their vowels as marks, which aren't letters.
+fn is_in_word(c: Char) -> Bool {
+  unicode.is_letter(c)
+    or c is '_' | '-' | '.' | '/'
+    or unicode.category(c) is :decimal_number | :nonspacing_mark | :spacing_mark
 }
 
 pub fn eat_keyword(edit scanner: Scanner, keyword: Str) -> Bool {

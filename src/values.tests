@@ -2,6 +2,7 @@ test "a boolean is a word, in any case, and never a number or nothing" {
   expect Kind.boolean.parse(each("true", "TRUE", "Yes")) == :boolean(true)
   expect Kind.boolean.parse(each("false", "False", "no")) == :boolean(false)
   expect Kind.boolean.parse(each("", "0", "1", "n")) is none
+  expect Kind.boolean.parse(each("y", "t", "f", "on", "off", "none", "null", "n/a", "-")) is none
 }
 
 test "a date has to exist, and dates are in calendar order" {

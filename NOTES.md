@@ -11,6 +11,17 @@ SPEC.md leaves these open. Each has the answer that the program gives today.
 - **Is it a failure when no row applies?** Yes, except that a sum of no rows is 0 and a list of
   them is empty.
 - **Do two rows that give the same outputs still clash in a single-match table?** Yes.
+- **Should a test that every value passes, or that none can, be refused?** It's accepted, except for
+  an empty range in brackets. Commas mean "or", so `>= 5, < 10` passes 100, though its author
+  probably meant `[5..10)`. And a row with `> 9999-12-31` never applies.
+- **Should a text that looks like a mistyped test be refused?** It's taken as text. In a text
+  column, `--` and `Blank` match only themselves, and a Markdown rule such as `|---||---|` is a row.
+- **Is an accent the same whether it's stored with its letter or after it?** No. Text is compared
+  byte for byte, so one `Zürich` can miss another that looks the same, and go on to a catch-all row.
+- **May a CSV file have no column for an optional input?** Yes, and it's then blank in every case.
+- **Which lines of a CSV file are blank?** Only empty ones, which are skipped, even where the file
+  has one column and the line stood for a missing value. A line of spaces is a row with one empty
+  cell, so it's a case in a file of one column, and ends the run in any other.
 
 ## Rules that must always hold
 1. A table that demands a single match never picks between two rows that apply. It fails, and
@@ -34,9 +45,11 @@ SPEC.md leaves these open. Each has the answer that the program gives today.
   or a maximum. A list keeps the rows' order, and any repeats.
 - A number prints with the places that it was written with, and a sum with the most of any term. Of
   equal numbers, such as 0.3 and 0.300, a minimum or a maximum is the first row's.
+- A control character or a direction mark in a text, such as a tab, prints as U+FFFD.
 - The rules are checked before any case runs, and the first mistake found is reported with its line.
-  Mistakes include an empty range, a range without brackets, a number with commas, a test for a text
-  that the feeding table never gives, and a sum that could pass 18 whole digits.
+  Mistakes include an empty range, a range without brackets, a number with commas, a test of a
+  `text` output for a value that its table never gives, and a sum that could pass 18 whole digits. A
+  `one of` output may be tested for any of its choices.
 - A name, or a text without quotes, has the letters, marks and digits of any script, and `_ - . /`.
 - A line of the rules ends with LF or CR LF. Any other line break inside one, such as a lone CR, is
   refused, even in a comment or in quotes.

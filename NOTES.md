@@ -3,25 +3,11 @@
 ## Open questions
 SPEC.md leaves these open. Each has the answer that the program gives today.
 
-- **May a table go on to a catch-all row when an earlier row tests a missing input?** No. That
-  would give the same outcome as zero or false, so the table stops and says what it needs. If a
-  blank is a real answer, as for a coupon, the author declares the input `optional`.
-- **What does "combine them all" mean?** Each output column says so: a sum, a minimum, a maximum or
-  a list.
-- **Is it a failure when no row applies?** Yes, except that a sum of no rows is 0 and a list of
-  them is empty.
-- **Do two rows that give the same outputs still clash in a single-match table?** Yes.
 - **Should a test that every value passes, or that none can, be refused?** It's accepted, except for
   an empty range in brackets. Commas mean "or", so `>= 5, < 10` passes 100, though its author
   probably meant `[5..10)`. And a row with `> 9999-12-31` never applies.
 - **Should a text that looks like a mistyped test be refused?** It's taken as text. In a text
   column, `--` and `Blank` match only themselves, and a Markdown rule such as `|---||---|` is a row.
-- **Is an accent the same whether it's stored with its letter or after it?** No. Text is compared
-  byte for byte, so one `Zürich` can miss another that looks the same, and go on to a catch-all row.
-- **May a CSV file have no column for an optional input?** Yes, and it's then blank in every case.
-- **Which lines of a CSV file are blank?** Only empty ones, which are skipped, even where the file
-  has one column and the line stood for a missing value. A line of spaces is a row with one empty
-  cell, so it's a case in a file of one column, and ends the run in any other.
 
 ## Rules that must always hold
 1. A table that demands a single match never picks between two rows that apply. It fails, and
@@ -41,6 +27,8 @@ SPEC.md leaves these open. Each has the answer that the program gives today.
 - Rows are numbered from 1 within their table, not counting the heading.
 - Near misses are listed in the table's order, including those below a first match. A row that
   fails one test and can't check another isn't one.
+- Two rows that apply clash in a single-match table even if they give the same outputs.
+- A table fails if no row applies, unless it has only sums and lists. Those are then 0 and empty.
 - In a table that combines its rows, every row that applies is shown as deciding, even for a minimum
   or a maximum. A list keeps the rows' order, and any repeats.
 - A number prints with the places that it was written with, and a sum with the most of any term. Of
@@ -56,8 +44,10 @@ SPEC.md leaves these open. Each has the answer that the program gives today.
 - The rules, a file of cases and a case's arguments are refused unless they're UTF-8.
 - A name or a CSV column that isn't an input is refused, so that a misspelling isn't taken for a
   missing value. A case can't set an output. An input or `--cases` that's given twice is refused.
-- Spaces around a case's values and column names are dropped. Blank lines in a CSV file are skipped,
-  so a case with one empty column is written `""`.
+- Spaces around a case's values and column names are dropped.
+- A CSV file needs no column for an optional input, which is then blank in every case.
+- A line of spaces in a CSV file is a row with one empty cell. So it's a case in a file of one
+  column, and ends the run in any other.
 - A CSV case with a wrong value is reported on standard error, and the rest still run. Broken CSV,
   such as a row of the wrong length, ends the run there. A run that gets to the end of its file
   prints a count of the cases on standard error.

@@ -56,6 +56,10 @@ test "commas give alternatives, and `not` rules out all of them" {
   expect passing("nottingham, Köln", city, "nottingham tingham Köln köln") == "nottingham Köln"
 }
 
+test "an accent that's stored after its letter differs from one that's stored with it" {
+  expect passing("Z\u{fc}rich", city, "Z\u{fc}rich Zu\u{308}rich") == "Z\u{fc}rich"
+}
+
 test "quotes allow any text" {
   expect parse_value(`"St ""Ives"", not | #"`, city) == :text(`St "Ives", not | #`)
   expect passing(`"-", "blank"`, city, "- blank x") == "- blank"

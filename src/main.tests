@@ -131,6 +131,17 @@ test "each row of a CSV file is a case, and nothing carries over between them" w
   })
 }
 
+test "an empty CSV line is skipped, but a pair of quotes or a line of spaces is a case"
+    with scenarios {
+  with_tool(() => {
+    result = run_command("discounts --cases -", input: "total\n\n\"\"\n  \n")
+    expect outcomes(result).filter(line => line.starts_with("Case")) == [
+      "Case (line 3): total is missing, member is missing",
+      "Case (line 4): total is missing, member is missing",
+    ]
+  })
+}
+
 test "the example's cases" with scenarios {
   with_tool(() => {
     result = run_command("shipping --cases parcels")

@@ -110,6 +110,74 @@ test "mistakes in the rules or the case exit with 2" with scenarios {
   })
 }
 
+// Runs one case through these rules, which are in a file named a.rules.
+fn run_rules(rules: Str, inputs: Str) -> CommandResult {
+  var result = CommandResult {}
+  scenarios.run(main, autostart: false, files: [("a.rules", rules.bytes)], () => {
+    result = run_command("a.rules {inputs}")
+  })
+
+  result
+}
+
+test "a band that's written with a comma is refused" with scenarios {
+  fees = """
+    input weight: number
+
+    table fees: first
+    | weight || fee: number |
+    | >= 5, < 10 || 4 |
+    | - || 9 |
+    """
+  season = """
+    input day: date
+
+    table season: first
+    | day || rate: text |
+    | 2027-12-25 || closed |
+    | not <= 2027-01-31, >= 2027-02-01 || low |
+    | - || high |
+    """
+  review = """
+    input weight: number
+
+    table extras: all
+    | weight || charges: list of number |
+    | > 2 || 3 |
+
+    table review: first
+    | charges || check: boolean |
+    | has < 10, 20, > 1 || true |
+    | - || false |
+    """
+  message = "a comma means \"or\", so two of these comparisons leave no value out between them. "
+    + "A band goes in brackets, as in [5..10)"
+  expect run_rules(fees, "weight=100") == refused("a.rules:5: {message}")
+  expect run_rules(season, "day=2027-12-25") == refused("a.rules:6: {message}")
+  expect run_rules(review, "weight=5") == refused("a.rules:9: {message}")
+}
+
+test "a comma still means `or` between comparisons that leave a value out" with scenarios {
+  rules = """
+    input weight: number
+
+    table fees: first
+    | weight || fee: number |
+    | < 1, > 10 || 20 |
+    | < 5, > 5 || 9 |
+    | < 5, [5..10], > 10 || 4 |
+    """
+  expected = """
+    Case: weight = 5
+      fees (first): fee = 4
+        decides    row 3, line 7: weight < 5, [5..10], > 10 => fee = 4
+        near miss  row 1, line 5: weight = 5, and the test is < 1, > 10
+        near miss  row 2, line 6: weight = 5, and the test is < 5, > 5
+
+    """
+  expect run_rules(rules, "weight=5") == CommandResult { stdout: expected }
+}
+
 // The lines that give each case and each table's outcome.
 fn outcomes(result: CommandResult) -> List<Text> {
   result.stdout.lines()

@@ -90,6 +90,54 @@ test "a test that could be misread is refused" {
   expect refusal("a", Field { ..city, shape: :list }).starts_with("city is a list")
 }
 
+// Tries the alternatives alone, and after each of `not`, `has` and `not has`. `nearby` has every
+// value from the least that they name to the greatest, so two comparisons can leave out no other.
+fn check_alternatives(alternatives: [Text], kind: Kind, nearby: Str) {
+  plain = Field { name: "x", kind }
+  is_slip = alternatives.any(
+    lower => lower.starts_with(">") and alternatives.any(upper => {
+      passed = "{passing(lower, plain, nearby)} {passing(upper, plain, nearby)}"
+      upper.starts_with("<") and nearby.words().all(value => passed.words().has(value))
+    })
+  )
+
+  wanted = if is_slip { "a comma means" } else { "accepted" }
+  for prefix in ["", "not ", "has ", "not has "] {
+    cell = prefix + alternatives.join(", ")
+    field = Field { ..plain, shape: if prefix.contains("has") { :list } else { :plain } }
+    expect "{cell}: {refusal(cell, field).first_bytes(wanted.size)}" == "{cell}: {wanted}"
+  }
+}
+
+test "a lower and an upper comparison are refused just if they leave no value out" {
+  (kind, nearby) = each(
+    (Kind.number, "-0.000000000000000001 0 0.000000000000000001"),
+    (Kind.date, "2028-02-28 2028-02-29 2028-03-01"),
+    (Kind.date, "9999-12-29 9999-12-30 9999-12-31"),
+  )
+  ends = nearby.words().list()
+  var choices: List<Text> = [ends[1], "[{ends[0]}..{ends[2]}]"]
+  for end in ends {
+    for sign in ["<", "<=", ">", ">="] { choices.push("{sign} {end}") }
+  }
+
+  for first in choices {
+    for second in choices {
+      check_alternatives([first, second], kind, nearby)
+      for third in choices { check_alternatives([first, second, third], kind, nearby) }
+    }
+  }
+}
+
+test "any other test that passes every value, or none, is accepted" {
+  day = Field { name: "day", kind: :date }
+  zone = Field { name: "zone", kind: :choice(Set.of(["home", "world"])) }
+  expect refusal(each("< 5, [5..10], > 10", "< 5, 5, > 5", "<= 5, >= 6"), weight) == "accepted"
+  expect refusal(each("> 9999-12-31", "<= 9999-12-31"), day) == "accepted"
+  expect refusal("home, world", zone) == "accepted"
+  expect refusal("true, false", Field { name: "member", kind: :boolean }) == "accepted"
+}
+
 test "the end of a cell is never dropped" {
   expect refusal("blank, Oslo", Field { ..city, shape: :optional })
     .starts_with("didn't expect `, Oslo`")

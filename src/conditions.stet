@@ -54,6 +54,27 @@ fn Pattern.matches(self, value: Value) -> Bool {
 
 pub type Test = any_of(List<Pattern>) | none_of(List<Pattern>) | is_blank | is_not_blank
 
+// Any `>` or `>=` and any `<` or `<=` in the test leave some value out between them.
+pub spec fn Test.has_no_covering_pair(self) -> Bool {
+  match self {
+    :any_of(patterns) | :none_of(patterns) => every lower in patterns {
+      every upper in patterns { not cover_everything(lower, upper) }
+    }
+    :is_blank | :is_not_blank => true
+  }
+}
+
+// Whether the first is a `>` or `>=`, the second is a `<` or `<=`, and every value passes one.
+spec fn cover_everything(first: Pattern, second: Pattern) -> Bool {
+  first is :within(lower)
+    and lower.low is not :unbounded
+    and lower.high is :unbounded
+    and second is :within(upper)
+    and upper.low is :unbounded
+    and upper.high is not :unbounded
+    and every position: i128 { lower.has(position) or upper.has(position) }
+}
+
 pub type Answer = passes | fails_test | unknown
 
 pub fn Test.check(self, fact: read Fact?) -> Answer {

@@ -14,6 +14,13 @@ pub type Rulebook { pub readonly inputs: Map<Text, Field>, pub readonly tables: 
   claim has_distinct_names(@inputs, @tables)
   claim is_in_order(@tables)
 
+  // No case runs on a cell such as `>= 5, < 10`, which looks like a band but passes every value.
+  claim every table in @tables {
+    every row in table.rows {
+      every condition in row.conditions { condition.test.has_no_covering_pair() }
+    }
+  }
+
 // No output has the name of an input, or of another output.
 spec fn has_distinct_names(inputs: Map<Text, Field>, tables: [Table]) -> Bool {
   every at, table in tables {

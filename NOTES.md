@@ -3,9 +3,6 @@
 ## Open questions
 SPEC.md leaves these open. Each has the answer that the program gives today.
 
-- **Should a test that every value passes, or that none can, be refused?** It's accepted, except for
-  an empty range in brackets. Commas mean "or", so `>= 5, < 10` passes 100, though its author
-  probably meant `[5..10)`. And a row with `> 9999-12-31` never applies.
 - **Should a text that looks like a mistyped test be refused?** It's taken as text. In a text
   column, `--` and `Blank` match only themselves, and a Markdown rule such as `|---||---|` is a row.
 
@@ -20,6 +17,8 @@ SPEC.md leaves these open. Each has the answer that the program gives today.
 5. The near misses are exactly the rows that fail one test and pass all the others.
 6. A table sees the outcomes of the tables that feed it, wherever they are in the file. If one of
    those fails, nothing is made up in its place.
+7. No case runs on rules where a cell has a lower and an upper comparison that between them pass
+   every value.
 
 ## Other rules that a user would notice
 - Tables are reported in the order they ran, so each comes after those that feed it. A failed table
@@ -38,6 +37,9 @@ SPEC.md leaves these open. Each has the answer that the program gives today.
   Mistakes include an empty range, a range without brackets, a number with commas, a test of a
   `text` output for a value that its table never gives, and a sum that could pass 18 whole digits. A
   `one of` output may be tested for any of its choices.
+- Two comparisons leave no value out if they overlap or meet, or stop at neighbors, such as a day
+  and the next. Any other test that every value passes is accepted, such as `< 5, [5..10], > 10` or
+  a list of every choice. So is `> 9999-12-31`, which none can.
 - A name, or a text without quotes, has the letters, marks and digits of any script, and `_ - . /`.
 - A line of the rules ends with LF or CR LF. Any other line break inside one, such as a lone CR, is
   refused, even in a comment or in quotes.

@@ -11,6 +11,8 @@ pub fn mistake(take message: Text) -> Mistake { Mistake { message } }
 
 // Returns none for `-`, which accepts anything.
 pub fn parse_test(cell: Str, field: Field) -> Test? {
+  claim if succeeds and result is some(test) { test.has_no_covering_pair() }
+
   if cell == "-" { return none }
   var scanner = scan.new(cell)
   is_negated = eat_keyword(edit scanner, "not")
@@ -36,6 +38,13 @@ pub fn parse_test(cell: Str, field: Field) -> Test? {
   var patterns: List<Pattern> = [read_pattern(edit scanner, field)]
   while eat_comma(edit scanner) { patterns.push(read_pattern(edit scanner, field)) }
   expect_end(edit scanner)
+  if conditions.has_covering_pair(patterns) {
+    fail mistake(
+      "a comma means \"or\", so two of these comparisons leave no value out between them. "
+        + "A band goes in brackets, as in [5..10)"
+    )
+  }
+
   if is_negated { :none_of(patterns) } else { :any_of(patterns) }
 }
 

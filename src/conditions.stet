@@ -52,6 +52,45 @@ fn Pattern.matches(self, value: Value) -> Bool {
   }
 }
 
+// The least position that passes, if this is a `>` or a `>=`.
+fn Pattern.lower_limit(self) -> i128? {
+  match self {
+    :within(Range { low: :including(edge), high: :unbounded }) => edge
+    :within(Range { low: :excluding(edge), high: :unbounded }) => edge + 1
+    else => none
+  }
+}
+
+// The greatest position that passes, if this is a `<` or a `<=`.
+fn Pattern.upper_limit(self) -> i128? {
+  match self {
+    :within(Range { low: :unbounded, high: :including(edge) }) => edge
+    :within(Range { low: :unbounded, high: :excluding(edge) }) => edge - 1
+    else => none
+  }
+}
+
+// Whether a lower and an upper comparison among these leave no value out, as in `>= 5, < 10`.
+pub fn has_covering_pair(patterns: [Pattern]) -> Bool {
+  claim result == any lower in patterns {
+    any upper in patterns { cover_everything(lower, upper) }
+  }
+
+  lowest = patterns.filter_map(pattern => pattern.lower_limit()).min() else return false
+  highest = patterns.filter_map(pattern => pattern.upper_limit()).max() else return false
+
+  // Positions are whole, so there's no value between two neighbors, such as a day and the next.
+  prove if lowest > highest + 1 {
+    every pattern in patterns {
+      if pattern is :within(range) and (range.low is :unbounded) != (range.high is :unbounded) {
+        not range.has(highest + 1)
+      }
+    }
+  }
+
+  lowest <= highest + 1
+}
+
 pub type Test = any_of(List<Pattern>) | none_of(List<Pattern>) | is_blank | is_not_blank
 
 // Any `>` or `>=` and any `<` or `<=` in the test leave some value out between them.

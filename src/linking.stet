@@ -145,6 +145,12 @@ fn build_table(table: DraftTable, declared: Declarations) -> Table {
     }
   }
 
+  claim if succeeds {
+    every row in result.rows {
+      every condition in row.conditions { condition.test.has_no_covering_pair() }
+    }
+  }
+
   heading = heading_of(table)
   tested = tested_columns(table, declared).map(declaration => declaration.field)
   Table {
@@ -179,6 +185,10 @@ fn build_row(row: DraftRow, tested: [Field], outputs: [OutputColumn]) -> Row {
     every condition in result.conditions {
       any field in tested { field.name == condition.name }
     }
+  }
+
+  claim if succeeds {
+    every condition in result.conditions { condition.test.has_no_covering_pair() }
   }
 
   var built = Row { line: row.line, conditions: [], outputs: [] }

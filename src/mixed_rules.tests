@@ -3,7 +3,7 @@
 import random { Rng }
 
 // A value, as a cell writes it, as a case gives it and as the report shows it. Values of one type
-// compare by `rank`, which for a number is its value in steps of 10^-18.
+// compare by `rank`, which counts steps of 10^-18 for a number, and days from 1970 for a date.
 pub data Sample { in_cell: Text, in_case: Text, shown: Text, rank: i128, places: Int = 0 }
 
 pub type Sort = number | date | boolean | text | choice
@@ -29,11 +29,11 @@ fn Sort.samples(self) -> List<Sample> {
       plain("10000000000000001", 100_000_000_000_000_010 * tenth),
     ]
     :date => [
-      plain("1969-12-31", 1969_12_31),
-      plain("2027-12-31", 2027_12_31),
-      plain("2028-01-01", 2028_01_01),
-      plain("2028-02-29", 2028_02_29),
-      plain("9999-12-31", 9999_12_31),
+      plain("1969-12-31", -1),
+      plain("2027-12-31", 21_183),
+      plain("2028-01-01", 21_184),
+      plain("2028-02-29", 21_243),
+      plain("9999-12-31", 2_932_896),
     ]
     :boolean => [
       plain("false", 0),
@@ -123,6 +123,30 @@ fn draw_alternative(edit rng: Rng, column: Column) -> Alternative {
   Alternative { sign, rank: value.rank, high_rank: high.rank, written }
 }
 
+// Whether these are a lower and an upper comparison that leave no value out between them.
+fn leave_nothing_out(lower: Alternative, upper: Alternative) -> Bool {
+  match (lower.sign[..], upper.sign[..]) {
+    (">", "<") => lower.rank < upper.rank
+    (">", "<=") | (">=", "<") => lower.rank <= upper.rank
+    (">=", "<=") => lower.rank <= upper.rank + 1
+    else => false
+  }
+}
+
+// Two comparisons that leave no value out are a mistake in the rules, so the second is drawn again.
+fn draw_alternatives(edit rng: Rng, column: Column) -> List<Alternative> {
+  count = 1 + rng.below(3)
+  var drawn = List<Alternative>()
+  while drawn.size < count {
+    next = draw_alternative(edit rng, column)
+    if not drawn.any(other => leave_nothing_out(next, other) or leave_nothing_out(other, next)) {
+      drawn.push(next)
+    }
+  }
+
+  drawn
+}
+
 fn draw_cell(edit rng: Rng, column: Column) -> Cell {
   if rng.below(3) == 0 {
     return Cell { wanted: :anything, is_negated: false, written: "-" }
@@ -134,8 +158,7 @@ fn draw_cell(edit rng: Rng, column: Column) -> Cell {
     return Cell { wanted: :blank, is_negated, written: "{negation}blank" }
   }
 
-  count = 1 + rng.below(3)
-  alternatives = List.filled_by(count, _ => draw_alternative(edit rng, column))
+  alternatives = draw_alternatives(edit rng, column)
   listed = alternatives.map(alternative => alternative.written).join(", ")
   written = "{negation}{if column.form == :list { "has " } else { "" }}{listed}"
   Cell { wanted: :among(alternatives), is_negated, written }

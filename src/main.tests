@@ -178,6 +178,41 @@ test "a comma still means `or` between comparisons that leave a value out" with 
   expect run_rules(rules, "weight=5") == CommandResult { stdout: expected }
 }
 
+// Rules with these lines above a catch-all. The first of them is line 6.
+fn routes(lines: Str) -> Text {
+  """
+    input zone: text
+    input coupon: optional text
+
+    table route: first
+    | zone | coupon || carrier: text |
+    {lines}
+    | - | - || courier |
+    """
+}
+
+test "a mistyped `-` or `blank` is refused, and so is a Markdown line" with scenarios {
+  (lines, word) = each(
+    ("| home | Blank || post |", "Blank"),
+    ("| home | -- || post |", "--"),
+    ("|---|---||---|\n| home | - || post |", "---"),
+  )
+  message = "expected a value, but found `{word}`. If that's the value, put it in quotes"
+  expect run_rules(routes(lines), "zone=home") == refused("a.rules:6: {message}")
+}
+
+test "dashes and `Blank` are text in quotes, and a case gives them without" with scenarios {
+  rules = routes("| A-1 | Blanket || post |\n" + `| "--" | "Blank" || "---" |`)
+  expected = """
+    Case: zone = --, coupon = Blank
+      route (first): carrier = ---
+        decides    row 2, line 7: zone "--" and coupon "Blank" => carrier = ---
+        overruled  row 3, line 8: always => carrier = courier
+
+    """
+  expect run_rules(rules, "zone=-- coupon=Blank") == CommandResult { stdout: expected }
+}
+
 // The lines that give each case and each table's outcome.
 fn outcomes(result: CommandResult) -> List<Text> {
   result.stdout.lines()

@@ -1,10 +1,7 @@
 # Notes
 
 ## Open questions
-SPEC.md leaves these open. Each has the answer that the program gives today.
-
-- **Should a text that looks like a mistyped test be refused?** It's taken as text. In a text
-  column, `--` and `Blank` match only themselves, and a Markdown rule such as `|---||---|` is a row.
+None.
 
 ## Rules that must always hold
 1. A table that demands a single match never picks between two rows that apply. It fails, and

@@ -128,11 +128,16 @@ pub fn read_text(edit scanner: Scanner) -> Text {
   if scanner.eat_token("\"") { return read_quoted(edit scanner) }
   word = read_word(edit scanner)
   if word.is_empty() { fail unexpected(scanner, "a value") }
-  if word is "-" | "not" | "blank" | "has" {
+  if looks_like_a_test(word) {
     fail mistake("expected a value, but found `{word}`. If that's the value, put it in quotes")
   }
 
   word
+}
+
+// Taken as text, a mistyped `-` or `blank` would quietly pass its cases on to another row.
+fn looks_like_a_test(word: Str) -> Bool {
+  word is "not" | "has" or word.equals_no_case_ascii("blank") or word.bytes.all(byte => byte == '-')
 }
 
 // Reads what follows an opening quote. As in CSV, two quotes stand for one.

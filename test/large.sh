@@ -1,5 +1,6 @@
 #!/bin/sh
-# Runs large files through the built program, $PROGRAM: many cases, a long table and a long chain.
+# Runs large files through the built program, $PROGRAM: many cases, a long table, a long chain and
+# a wide cell.
 set -eu
 
 expect_equal() {
@@ -35,3 +36,21 @@ awk 'BEGIN {
 }' > chain.rules
 "$PROGRAM" chain.rules v0=0 > out
 expect_equal "the chain's end" "$(tail -n 2 out | head -n 1)" "  t100000 (first): v100000 = 100000"
+
+# 100,000 comparisons in one cell, and then a last one that may leave no value out.
+wide() {
+  awk -v last="$1" 'BEGIN {
+    printf "input n: number\ntable wide: first\n| n || fee: number |\n| "
+    for (i = 1; i <= 50000; i++) printf "< -%d, > %d, ", i, i
+    print last " || 4 |\n| - || 9 |"
+  }'
+}
+
+wide "< 1" > wide.rules
+"$PROGRAM" wide.rules n=1 > out
+expect_equal "the value left out" "$(sed -n 2p out)" "  wide (first): fee = 9"
+
+wide "<= 1" > wide.rules
+code=0
+"$PROGRAM" wide.rules n=1 > out 2> err || code=$?
+expect_equal "the refusal" "$code $(cut -d, -f1 err)" '2 decide: wide.rules:4: a comma means "or"'

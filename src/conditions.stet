@@ -79,7 +79,7 @@ pub fn has_covering_pair(patterns: [Pattern]) -> Bool {
   lowest = patterns.filter_map(pattern => pattern.lower_limit()).min() else return false
   highest = patterns.filter_map(pattern => pattern.upper_limit()).max() else return false
 
-  // Positions are whole, so there's no value between two neighbors, such as a day and the next.
+  // If there's a gap, its first position passes none of the comparisons.
   prove if lowest > highest + 1 {
     every pattern in patterns {
       if pattern is :within(range) and (range.low is :unbounded) != (range.high is :unbounded) {
@@ -88,6 +88,7 @@ pub fn has_covering_pair(patterns: [Pattern]) -> Bool {
     }
   }
 
+  // Positions are whole, so there's no value between two neighbors, such as a day and the next.
   lowest <= highest + 1
 }
 

@@ -1,14 +1,18 @@
 # Notes
 
 ## Open questions
-None.
+- Should a comma between two digits always be refused in a formula, as it is in a test? The ticket
+  asks for spaces only around `-` and `/`, so `max(1,2)` is accepted, and only what looks like
+  thousands, as in `max(1,000, x)`, is refused. A decimal comma, as in `max(4,50, x)`, is therefore
+  read as two terms.
 
 ## Rules that must always hold
 1. A table that demands a single match never picks between two rows that apply. It fails, and
    names them all.
 2. A missing input never counts as zero or false. If I get an outcome without it, I'd get the same
    outcome whatever its value was.
-3. A value exactly on a boundary falls on the side that the row's range states. Nothing is rounded.
+3. A value exactly on a boundary falls on the side that the row's range states. Nothing is rounded,
+   unless a formula says so.
 4. The rows shown as deciding are the ones that the table's policy picks, and the outcome is what
    those rows give.
 5. The near misses are exactly the rows that fail one test and pass all the others.
@@ -16,6 +20,11 @@ None.
    those fails, nothing is made up in its place.
 7. No case runs on rules where a cell has a lower and an upper comparison that between them pass
    every value.
+8. A formula's result is exactly what the arithmetic gives, rounded only where and how it says, or
+   else its table fails. No case crashes the run.
+9. A missing or blank value never counts as zero in a formula. An amount that I get while an input
+   is missing is the same whatever that input was.
+10. A formula sees the outcomes of the tables that it names, wherever they are in the file.
 
 ## Other rules that a user would notice
 - Tables are reported in the order they ran, so each comes after those that feed it. A failed table
@@ -32,8 +41,14 @@ None.
 - A control character or a direction mark in a text, such as a tab, prints as U+FFFD.
 - The rules are checked before any case runs, and the first mistake found is reported with its line.
   Mistakes include an empty range, a range without brackets, a number with commas, a test of a
-  `text` output for a value that its table never gives, and a sum that could pass 18 whole digits. A
-  `one of` output may be tested for any of its choices.
+  `text` output for a value that its table never gives, and a sum whose plain numbers could pass 18
+  whole digits, whatever its formulas give. A `one of` output may be tested for any of its choices.
+- A formula's 1,000 characters are Unicode code points. They include its `=`, but not the spaces
+  around the cell. The report puts one space after that `=`, and shows the rest as written.
+- In a formula, only a number can have a minus sign, so `-x` is written `0 - x`. A tab counts as a
+  space. `min`, `max`, `round`, `ceiling` and `floor` are names unless a `(` comes next.
+- A formula needs no space after a comma, except between a whole number and three digits, as in
+  `1,000`, which is refused as a number with commas.
 - Two comparisons leave no value out if they overlap or meet, or stop at neighbors, such as a day
   and the next. Any other test that every value passes is accepted, such as `< 5, [5..10], > 10` or
   a list of every choice. So is `> 9999-12-31`, which none can.

@@ -2,15 +2,29 @@
 
 // The most digits on each side of the point. Both sides together fit in an i128.
 pub const max_digits = 18
-const units_in_one: i128 = 1_000_000_000_000_000_000
+pub const units_in_one: i128 = 1_000_000_000_000_000_000
 
-type Places = Int where 0 <= it <= max_digits
+// The least amount that has too many whole digits.
+const too_many_units: i128 = units_in_one * units_in_one
+
+pub type Places = Int where 0 <= it <= max_digits
 
 // `units` is the value, in steps of 10^-18. `places` only says how it's printed, so that 4.50
 // doesn't turn into 4.5. Compare numbers by their units.
-pub type Number { pub readonly units: i128, places: Places }
+pub type Number { pub readonly units: i128, pub readonly places: Places }
 
 pub fn Number.zero() -> Number { Number { units: 0, places: 0 } }
+
+// Has more than `least_places` only if it needs them. Returns none for too many whole digits.
+pub fn Number.from_units(units: i128, least_places: Places) -> Number? {
+  if not -too_many_units < units < too_many_units { return none }
+  var places = least_places
+  while units % last_digit_units(places) != 0 { places += 1 }
+  Number { units, places }
+}
+
+// What a 1 in the last of these places is worth.
+pub fn last_digit_units(places: Places) -> i128 { Int(10).pow(max_digits - places) }
 
 // Reads a number such as 12, -3 or 4.50. Returns none for anything else, or for too many digits.
 pub fn Number.parse(text: Str) -> Number? {
@@ -67,7 +81,7 @@ pub fn can_be_totaled(amounts: [Number]) -> Bool {
   var gains: i128 = 0, losses: i128 = 0
   for amount in amounts {
     if amount.units < 0 { losses -= amount.units } else { gains += amount.units }
-    if max(gains, losses) >= units_in_one * units_in_one { return false }
+    if max(gains, losses) >= too_many_units { return false }
   }
 
   true

@@ -43,3 +43,8 @@ test "amounts that could add up to too many digits are noticed" {
   expect not can_be_totaled([number(largest), number("-5"), number("1")])
   expect not can_be_totaled([number("-{largest}"), number("-1")])
 }
+
+test "a number gets more places than were asked for only if it needs them" {
+  (text, expected) = each(("5", "5.00"), ("0.0000", "0.00"), ("-7.12500", "-7.125"))
+  expect Number.from_units(number(text).units, 2) == number(expected)
+}

@@ -1,6 +1,6 @@
 // How the values that the deciding rows give for one output become its outcome.
 import ./conditions { Fact }
-import ./numbers { Number }
+import ./numbers { Number, Total }
 import ./values { Value }
 
 // `only` is for a table in which just one row decides.
@@ -9,13 +9,15 @@ pub type Combination = only | sum | min | max | list
 // Whether there's an outcome even if no row applies.
 pub fn Combination.allows_no_rows(self) -> Bool { self is :sum | :list }
 
-pub fn Combination.combine(self, given: [Value]) -> Fact {
+// Returns none for a sum that has too many digits.
+pub fn Combination.combine(self, given: [Value]) -> Fact? {
   require @allows_no_rows() or not given.is_empty()
-  claim @gives(given, result)
+  claim if result is some(outcome) { @gives(given, outcome) }
+  claim (result is none) == @overflows(given)
 
   match self {
     :only => :one(given[0])
-    :sum => :one(:number(total_of(given)))
+    :sum => :one(:number(try total_of(given)))
     :min => :one(given.min_by(position_of) else panic("a row applies"))
     :max => :one(given.max_by(position_of) else panic("a row applies"))
     :list => :many(copy given)
@@ -38,18 +40,23 @@ pub spec fn Combination.gives(self, given: [Value], outcome: Fact) -> Bool {
   }
 }
 
+// Only the final total counts, and not those on the way to it.
+pub spec fn Combination.overflows(self, given: [Value]) -> Bool {
+  self == :sum and not numbers.has_room_for(given.sum(value => exact_position(value)))
+}
+
 spec fn exact_position(value: Value) -> Int { value.position() else 0 }
 
 fn position_of(value: Value) -> i128 {
   value.position() else panic("only numbers and dates have a min or a max")
 }
 
-fn total_of(given: [Value]) -> Number {
-  var total = Number.zero()
+fn total_of(given: [Value]) -> Number? {
+  var total = Total()
   for value in given {
     :number(amount) = value else panic("only numbers have a sum")
-    total = total.plus(amount)
+    total.add(amount)
   }
 
-  total
+  total.to_number()
 }

@@ -3,7 +3,7 @@ import ./policies { rows_that }
 import ./tables { Decision }
 
 // An `overruled` row applies, but a row above it comes first. A `held_up` one applies, but an open
-// row keeps the table from deciding.
+// row, or an amount that can't be worked out, keeps the table from deciding.
 pub type Role = decides | conflicts | overruled | held_up | open | near_miss
 
 // `row` counts from 0.
@@ -34,7 +34,7 @@ pub fn of(decision: Decision) -> List<Finding> {
   responsible = match decision.verdict {
     :decided(chosen) => as_role(chosen, :decides) + as_role(applying[chosen.size..], :overruled)
     :conflict(clashing) => as_role(clashing, :conflicts)
-    :incomplete(_) | :no_match => as_role(applying, :held_up)
+    :incomplete(_) | :no_match | :unworkable(_) => as_role(applying, :held_up)
   }
 
   responsible
@@ -47,7 +47,7 @@ spec fn role_of(decision: Decision, row: Int) -> Role? {
   match (try decision.standings.get(row), decision.verdict) {
     (:applies, :decided(chosen)) => if chosen.has(row) { :decides } else { :overruled }
     (:applies, :conflict(_)) => :conflicts
-    (:applies, :incomplete(_)) => :held_up
+    (:applies, :incomplete(_) | :unworkable(_)) => :held_up
     (:open, _) => :open
     (:near_miss, _) => :near_miss
     (:applies, :no_match) | (:far_miss, _) => none

@@ -17,7 +17,7 @@ pub fn Number.zero() -> Number { Number { units: 0, places: 0 } }
 
 // Has more than `least_places` only if it needs them. Returns none for too many whole digits.
 pub fn Number.from_units(units: i128, least_places: Places) -> Number? {
-  if not -too_many_units < units < too_many_units { return none }
+  if not is_in_range(units) { return none }
   var places = least_places
   while units % last_digit_units(places) != 0 { places += 1 }
   Number { units, places }
@@ -75,6 +75,35 @@ pub fn Number.plus(self, other: Number) -> Number {
 
   Number { units: @units + other.units, places: max(@places, other.places) }
 }
+
+// A running sum, which may have too many digits on the way to one that doesn't. Its value is
+// `carried` times 10^18, plus `rest`.
+pub type Total { carried: Int, rest: Number }
+
+pub fn Total.new() -> Total { Total { carried: 0, rest: Number.zero() } }
+
+pub fn Total.add(edit self, amount: Number) {
+  @rest = @rest.plus(amount)
+  if @rest.units >= too_many_units {
+    @rest.units -= too_many_units
+    @carried += 1
+  } else if @rest.units <= -too_many_units {
+    @rest.units += too_many_units
+    @carried -= 1
+  }
+}
+
+// Returns none for too many digits.
+pub fn Total.to_number(self) -> Number? {
+  if not -1 <= @carried <= 1 { return none }
+  units = @carried * too_many_units + @rest.units
+  if is_in_range(units) { Number { ..@rest, units } } else { none }
+}
+
+// Whether this many units have at most 18 whole digits.
+pub spec fn has_room_for(units: Int) -> Bool { max(units, -units) < 10.power(36) }
+
+fn is_in_range(units: i128) -> Bool { -too_many_units < units < too_many_units }
 
 // Whether the total of any of these numbers, in any order, has at most `max_digits` whole digits.
 pub fn can_be_totaled(amounts: [Number]) -> Bool {

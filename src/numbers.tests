@@ -48,3 +48,19 @@ test "a number gets more places than were asked for only if it needs them" {
   (text, expected) = each(("5", "5.00"), ("0.0000", "0.00"), ("-7.12500", "-7.125"))
   expect Number.from_units(number(text).units, 2) == number(expected)
 }
+
+fn total_of(amounts: [Text]) -> Number? {
+  var total = Total()
+  for amount in amounts { total.add(number(amount)) }
+  total.to_number()
+}
+
+test "only the final total has to fit" {
+  (up, down) = each(("", "-"), ("-", ""))
+  rise = List.filled(500, up + largest)
+  fall = List.filled(499, down + largest)
+  expect total_of(rise + fall) == number(up + largest)
+  expect total_of(rise + fall + [up + "0.000000000000000001"]) is none
+  expect total_of([up + largest, up + "1", down + "1"]) == number(up + largest)
+  expect total_of(rise) is none
+}

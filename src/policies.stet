@@ -8,6 +8,9 @@ pub type Verdict =
   | conflict(List<Size>)    // These rows all apply, where only one may.
   | incomplete(List<Size>)  // These open rows could change the outcome.
   | no_match
+  | unworkable(Fault)  // The rows that the policy picked have no outcome.
+
+pub type Fault = too_many_digits(column: Size)
 
 pub fn Policy.choose(self, standings: [Standing]) -> Verdict {
   // A single-match table fails just when two or more rows apply, and then names exactly those.
@@ -40,7 +43,7 @@ pub fn Policy.choose(self, standings: [Standing]) -> Verdict {
     }
   }
 
-  claim result.agrees_with(standings)
+  claim result.agrees_with(standings) and result is not :unworkable(_)
 
   match self {
     :first => choose_first(standings)
@@ -78,6 +81,7 @@ pub spec fn Verdict.agrees_with(self, standings: [Standing]) -> Bool {
     :incomplete(open) => open.size > 0
       and every row in open { row < standings.size and standings[row] == :open }
     :no_match => applying.size == 0
+    :unworkable(_) => true
   }
 }
 

@@ -59,6 +59,8 @@ fn summary(table: Table, decision: Decision, facts: Facts) -> Text {
       "FAILED, needs {in_words(Set.of(needed).keys())}"
     }
     :no_match => "FAILED, no row applies"
+    :unworkable(:too_many_digits(column)) =>
+      "FAILED, {table.outputs[column].name} has too many digits"
   }
 }
 

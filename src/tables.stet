@@ -1,8 +1,9 @@
 // A decision table, and what it makes of one case.
 import ./combining { Combination }
 import ./conditions { Fact }
-import ./policies { Policy, Verdict }
+import ./policies { Fault, Policy, Verdict }
 import ./rows { Facts, Row, Standing }
+import ./values { Value }
 
 pub data Output { name: Text, combination: Combination }
 
@@ -33,19 +34,48 @@ pub fn Table.decide(self, facts: Facts) -> Decision {
 
   standings = @rows.map(row => row.standing(facts))
   verdict = @verdict(standings)
-  outcomes = if verdict is :decided(chosen) { @outcomes(chosen) } else { [] }
+  :decided(chosen) = verdict else return Decision { standings, verdict }
+  outcomes = @outcomes(chosen) catch fault {
+    return Decision { standings, verdict: :unworkable(fault) }
+  }
+
   Decision { standings, verdict, outcomes }
 }
 
 // Whether this is the table's decision, given these facts. A table that can't decide gives nothing.
 pub spec fn Table.comes_to(self, facts: Facts, decision: Decision) -> Bool {
-  decision.standings == @rows.map(row => row.standing(facts))
-    and decision.verdict == @verdict(decision.standings)
-    and if decision.verdict is :decided(chosen) {
-      @outcomes(chosen) returns _ and decision.outcomes == @outcomes(chosen)
-    } else {
-      decision.outcomes.is_empty()
-    }
+  if decision.standings != @rows.map(row => row.standing(facts)) { return false }
+  match (@verdict(decision.standings), decision.verdict) {
+    (:decided(chosen), :unworkable(fault)) =>
+      @fails_with(chosen, fault) and decision.outcomes.is_empty()
+    (:decided(chosen), :decided(deciding)) =>
+      deciding == chosen and @has_outcomes(chosen, decision.outcomes)
+    (failure, verdict) => verdict == failure and decision.outcomes.is_empty()
+  }
+}
+
+// Each outcome combines its own column of the chosen rows, and of no others.
+spec fn Table.has_outcomes(self, chosen: [Size], outcomes: [Fact]) -> Bool {
+  outcomes.size == @outputs.size and every column, output in @outputs {
+    @is_workable(chosen, column)
+      and output.combination.gives(@given(chosen, column), outcomes[column])
+  }
+}
+
+spec fn Table.fails_with(self, chosen: [Size], fault: Fault) -> Bool {
+  match fault {
+    :too_many_digits(column) => column < @outputs.size
+      and not @is_workable(chosen, column)
+      and every left in 0..column { @is_workable(chosen, left) }
+  }
+}
+
+spec fn Table.is_workable(self, chosen: [Size], column: Int) -> Bool {
+  @outputs.get(column) is some(output) and not output.combination.overflows(@given(chosen, column))
+}
+
+spec fn Table.given(self, chosen: [Size], column: Int) -> [Value] {
+  chosen.filter_map(row => (try @rows.get(row)).outputs.get(column))
 }
 
 // A decision depends only on what the table tests.
@@ -89,14 +119,12 @@ fn Table.verdict(self, standings: [Standing]) -> Verdict {
 }
 
 fn Table.outcomes(self, chosen: [Size]) -> List<Fact> {
-  // Each outcome combines its own column of the chosen rows, and of no others.
-  claim result.size == @outputs.size
-  claim every column, output in @outputs {
-    output.combination.gives(chosen.map(row => @rows[row].outputs[column]), result[column])
-  }
+  claim if succeeds { @has_outcomes(chosen, result) }
+  claim if fails fault { @fails_with(chosen, fault) }
 
   List.filled_by(@outputs.size, column => {
     @outputs[column].combination.combine(chosen.map(row => @rows[row].outputs[column]))
+      else fail Fault.too_many_digits(column)
   })
 }
 

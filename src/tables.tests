@@ -54,3 +54,10 @@ test "each output combines its own column, and one that needs a row fails the wh
   expect table.decide(parcel(false, false))
     == Decision { standings: [:near_miss, :near_miss], verdict: :no_match }
 }
+
+test "a sum with too many digits fails its table" {
+  var table = fees(:all, :sum)
+  table.rows[0] = row_for("heavy", "999999999999999997.50")
+  expect table.decide(parcel(true, true))
+    == Decision { standings: [:applies, :applies], verdict: :unworkable(:too_many_digits(0)) }
+}

@@ -24,7 +24,7 @@ fn link(draft: Draft) -> Rulebook {
 
   declared = declarations_in(draft)
   built = draft.tables.map(table => build_table(table, declared))
-  order = run_order(draft.tables, declared)
+  order = run_order(draft.tables, built, declared)
   Rulebook {
     inputs: Map.of(draft.inputs, input => (input.field.name, input.field)),
     tables: order.map(position => built[position]),
@@ -107,10 +107,14 @@ fn declare(edit declared: Declarations, take declaration: Declaration) {
   declared[name] = declaration
 }
 
+// Leaves out formulas, whose results are only known once a case runs.
 fn given_values(table: DraftTable, column: Size) -> List<Value> {
   heading = heading_of(table)
   output = heading.outputs[column]
-  given = table.rows.map(row => given_value(row, column, output))
+  given = table.rows.filter_map(row => {
+    if given_entry(row, column, output) is :value(value) { some(value) } else { none }
+  })
+
   amounts = given.filter_map(value => if value is :number(amount) { some(amount) } else { none })
   if output.combination == :sum and not numbers.can_be_totaled(amounts) {
     message = "{output.field.name} could add up to more than {numbers.max_digits} digits"
@@ -120,10 +124,19 @@ fn given_values(table: DraftTable, column: Size) -> List<Value> {
   given
 }
 
-fn given_value(row: DraftRow, column: Size, output: OutputColumn) -> Value {
-  cells.parse_value(row.outputs[column], output.field) catch e {
+fn given_entry(row: DraftRow, column: Size, output: OutputColumn) -> Entry {
+  parse_entry(row.outputs[column], output.field) catch e {
     fail RulesError { line: row.line, message: e.message }
   }
+}
+
+fn parse_entry(cell: Str, field: Field) -> Entry {
+  if not cell.starts_with("=") { return :value(cells.parse_value(cell, field)) }
+  if field.kind is not :number {
+    fail cells.mistake("only a number can have a formula, and {field.name} isn't one")
+  }
+
+  :formula(formulas.parse(cell))
 }
 
 // A text output can only be what its rows give, so a misspelled test of it can be refused.
@@ -172,12 +185,22 @@ fn tested_columns(table: DraftTable, declared: Declarations) -> List<Declaration
   }
 
   heading = heading_of(table)
-  heading.tested.map(name => {
-    declared.get(name) else fail RulesError {
-      line: heading.line,
-      message: "`{name}` is neither an input nor a table's output",
-    }
-  })
+  heading.tested.map(name => look_up(declared, name, heading.line))
+}
+
+fn look_up(declared: Declarations, name: Str, line: Int) -> read Declaration {
+  declared.get(name)
+    else fail RulesError { line, message: "`{name}` is neither an input nor a table's output" }
+}
+
+// Checks a name in a formula. Returns none if it's an input.
+fn operand_source(declared: Declarations, name: Str, line: Int) -> Source? {
+  declaration = look_up(declared, name, line)
+  if declaration.field.kind is not :number or declaration.field.shape == :list {
+    fail RulesError { line, message: "a formula can't use {name}, since it isn't a single number" }
+  }
+
+  declaration.source
 }
 
 fn build_row(row: DraftRow, tested: [Field], outputs: [OutputColumn]) -> Row {
@@ -203,13 +226,13 @@ fn build_row(row: DraftRow, tested: [Field], outputs: [OutputColumn]) -> Row {
     }
   }
 
-  for column, output in outputs { built.outputs.push(given_value(row, column, output)) }
+  for column, output in outputs { built.outputs.push(given_entry(row, column, output)) }
 
   built
 }
 
 // Returns the tables' positions in the file, in the order that they're to run.
-fn run_order(drafted: [DraftTable], declared: Declarations) -> List<Int> {
+fn run_order(drafted: [DraftTable], built: [Table], declared: Declarations) -> List<Int> {
   claim if succeeds {
     result.size == drafted.size and every position in result { 0 <= position < drafted.size }
   }
@@ -227,7 +250,7 @@ fn run_order(drafted: [DraftTable], declared: Declarations) -> List<Int> {
     }
   }
 
-  needs = graph.Graph.from_edges(drafted.size, links(drafted, declared))
+  needs = graph.Graph.from_edges(drafted.size, links(drafted, built, declared))
     else panic("each link is between two of the file's tables")
   order = needs.reverse_toposort() catch cycle {
     circle = cycle.nodes.map(node => drafted[node].name)
@@ -243,7 +266,7 @@ fn run_order(drafted: [DraftTable], declared: Declarations) -> List<Int> {
 }
 
 // Pairs each table's position with that of each table that feeds it.
-fn links(drafted: [DraftTable], declared: Declarations) -> List<(Int, Int)> {
+fn links(drafted: [DraftTable], built: [Table], declared: Declarations) -> List<(Int, Int)> {
   claim if succeeds {
     every at, table in drafted {
       every name in table.tested_names() {
@@ -257,7 +280,21 @@ fn links(drafted: [DraftTable], declared: Declarations) -> List<(Int, Int)> {
     for column in tested_columns(table, declared) {
       if column.source is some(source) { found.push((at, source.table)) }
     }
+
+    for feeder in formula_feeders(built[at], declared) { found.push((at, feeder)) }
   }
 
   found
+}
+
+// The positions of the tables whose outputs are named in this one's formulas.
+fn formula_feeders(table: Table, declared: Declarations) -> List<Size> {
+  var feeders = List<Size>()
+  for row in table.rows {
+    for name in row.operands() {
+      if operand_source(declared, name, row.line) is some(source) { feeders.push(source.table) }
+    }
+  }
+
+  feeders
 }

@@ -10,7 +10,10 @@ pub type Verdict =
   | no_match
   | unworkable(Fault)  // The rows that the policy picked have no outcome.
 
-pub type Fault = too_many_digits(column: Size)
+pub type Fault =
+  | lacks_values(chosen: List<Size>)  // Formulas in these rows name something missing or blank.
+  | divides_by_zero(row: Size)
+  | too_many_digits(column: Size)
 
 pub fn Policy.choose(self, standings: [Standing]) -> Verdict {
   // A single-match table fails just when two or more rows apply, and then names exactly those.

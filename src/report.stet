@@ -2,7 +2,7 @@
 import printf
 import ./conditions { Answer, Fact }
 import ./findings { Finding, Role }
-import ./rows { Facts, Row }
+import ./rows { Entry, Facts, Row }
 import ./rulebook { Rulebook, Run }
 import ./tables { Decision, Table }
 import ./values { Value }
@@ -54,33 +54,46 @@ fn summary(table: Table, decision: Decision, facts: Facts) -> Text {
       numbers = in_words(clashing.map(row => "{row + 1}"))
       "FAILED, rows {numbers} {if clashing.size == 2 { "both" } else { "all" }} apply"
     }
-    :incomplete(open) => {
-      needed = open.flat_map(row => missing_names(table.rows[row], facts))
-      "FAILED, needs {in_words(Set.of(needed).keys())}"
-    }
+    :incomplete(open) => needing(open.flat_map(row => missing_names(table.rows[row], facts)))
     :no_match => "FAILED, no row applies"
+    :unworkable(:lacks_values(chosen)) =>
+      needing(chosen.flat_map(row => table.rows[row].absent_operands(facts)))
+    :unworkable(:divides_by_zero(row)) => "FAILED, row {row + 1} divides by zero"
     :unworkable(:too_many_digits(column)) =>
       "FAILED, {table.outputs[column].name} has too many digits"
   }
 }
 
+fn needing(names: [Text]) -> Text { "FAILED, needs {in_words(Set.of(names).keys())}" }
+
 fn detail(table: Table, finding: Finding, facts: Facts) -> Text {
   row = table.rows[finding.row]
   match finding.role {
-    :decides | :conflicts | :overruled | :held_up => as_rule(table, row)
+    :decides | :conflicts | :overruled | :held_up => as_rule(table, row, finding.role, facts)
     :open => shortfalls(row, facts, :unknown)
     :near_miss => shortfalls(row, facts, :fails_test)
   }
 }
 
-fn as_rule(table: Table, row: Row) -> Text {
+fn as_rule(table: Table, row: Row, role: Role, facts: Facts) -> Text {
   tests = row.conditions.map(condition => "{condition.name} {condition.written}")
   outputs = List.filled_by(
     row.outputs.size,
-    column => "{table.outputs[column].name} = {shown(row.outputs[column])}",
+    column => "{table.outputs[column].name} = {shown_entry(row.outputs[column], role, facts)}",
   )
 
   "{if tests.is_empty() { "always" } else { tests.join(" and ") }} => {outputs.join(", ")}"
+}
+
+fn shown_entry(entry: Entry, role: Role, facts: Facts) -> Text {
+  match entry {
+    :value(value) => shown(value)
+    :formula(formula) if role == :decides => {
+      amount = formula.term.work_out(facts) else panic("a deciding row's formula has a result")
+      "{formula.written} = {amount}"
+    }
+    :formula(formula) => formula.written
+  }
 }
 
 fn shortfalls(row: Row, facts: Facts, answer: Answer) -> Text {

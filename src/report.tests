@@ -80,3 +80,46 @@ test "a table that combines shows what each row gave" {
   expect explained(fees, [("a", "0")])
     .starts_with("fees (all): fee = 0, why = [], as no row applies")
 }
+
+const priced = """
+  table price: first
+  | a   | b   || fee: number |
+  | > 0 | -   || =6 / (a - 1) |
+  | -   | -   || = b  *  2   |
+  | -   | > 0 || = 1 / 0     |
+  | 0   | -   || = 1 / 3     |
+  """
+
+test "only a deciding row's formula is worked out" {
+  expect explained(priced, [("a", "5")]) == """
+    price (first): fee = 1.5
+      decides    row 1, line 5: a > 0 => fee = 6 / (a - 1) = 1.5
+      overruled  row 2, line 6: always => fee = b  *  2
+      can't tell row 3, line 7: b is missing, and the test is > 0
+      near miss  row 4, line 8: a = 5, and the test is 0
+    """
+}
+
+test "a formula that fails holds up every row that applies" {
+  expect explained(priced, [("a", "1")]) == """
+    price (first): FAILED, row 1 divides by zero
+      held up    row 1, line 5: a > 0 => fee = 6 / (a - 1)
+      held up    row 2, line 6: always => fee = b  *  2
+      can't tell row 3, line 7: b is missing, and the test is > 0
+      near miss  row 4, line 8: a = 1, and the test is 0
+    """
+}
+
+test "what's needed comes first, then the first row to divide by zero, then the leftmost output" {
+  (cells, outcome) = each(
+    (["= 1 / 0 | = 1 / 3", "1 | = b", "= a + b | 1"], "FAILED, needs b and a"),
+    (["= 1 / 3 | 1", "1 | = 1 / 0", "= 1 / 0 | 1"], "FAILED, row 2 divides by zero"),
+    (["1 | = 1 / 3", "= 1 / 3 | 1", "= 2 / 3 | 1"], "FAILED, x has too many digits"),
+    (["1 | = 1 / 3", "= 999999999999999999 | 1", "0 | 1"], "FAILED, x has too many digits"),
+    (["1 | = 1 / 3", "= 999999999999999999 | 1", "-1 | 1"], "FAILED, y has too many digits"),
+    (["1 | = 1 / 4", "= 999999999999999999 | 1", "-1 | 1"], "x = 999999999999999999, y = 1"),
+  )
+  table = "table t: all\n|| x: sum of number | y: max of number |\n"
+    + cells.map(row => "|| {row} |").join("\n")
+  expect explained(table, []).lines()[0] == "t (all): {outcome}"
+}

@@ -1,5 +1,7 @@
 // A row of a table, and how near it comes to applying to a case.
 import ./conditions { Answer, Fact, Test }
+import ./formulas { Formula }
+import ./terms
 import ./values { Value }
 
 // What's known about a case, by the name of the input or output. A missing one has no entry.
@@ -16,8 +18,34 @@ pub fn Condition.check(self, facts: Facts) -> Answer {
   @test.check(facts.get(@name))
 }
 
-// A cell that accepts anything has no Condition. `outputs` has a value for each output column.
-pub data Row { line: Int, conditions: List<Condition>, outputs: List<Value> }
+// What's written in an output's cell.
+pub type Entry = value(Value) | formula(Formula)
+
+pub fn Entry.work_out(self, facts: Facts) -> Value? {
+  match self {
+    :value(value) => value
+    :formula(formula) => :number(try formula.term.work_out(facts))
+  }
+}
+
+fn Entry.names(self) -> List<Text> {
+  if self is :formula(formula) { formula.term.names() } else { [] }
+}
+
+// A cell that accepts anything has no Condition. `outputs` has an entry for each output column.
+pub data Row { line: Int, conditions: List<Condition>, outputs: List<Entry> }
+
+// The names in the row's formulas, from left to right.
+pub fn Row.operands(self) -> List<Text> { @outputs.flat_map(entry => entry.names()) }
+
+// Those that are missing or blank.
+pub fn Row.absent_operands(self, facts: Facts) -> List<Text> {
+  @operands().filter(name => terms.number_in(facts, name) is none)
+}
+
+pub fn Row.divides_by_zero(self, facts: Facts) -> Bool {
+  @outputs.any(entry => entry is :formula(formula) and formula.term.divides_by_zero(facts))
+}
 
 pub fn Row.conditions_that(self, facts: Facts, answer: Answer) -> List<Condition> {
   @conditions.filter(condition => condition.check(facts) == answer)

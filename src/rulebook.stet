@@ -5,8 +5,9 @@ import graph
 import ./cells
 import ./conditions { Fact }
 import ./drafts { Draft, DraftRow, DraftTable, Heading, OutputColumn, RulesError }
+import ./formulas
 import ./numbers
-import ./rows { Condition, Facts, Row }
+import ./rows { Condition, Entry, Facts, Row }
 import ./tables { Decision, Output, Table }
 import ./values { Field, Value }
 

@@ -142,3 +142,56 @@ test "`not` and `has` with capitals are still text, and a name may look like `bl
   expect refusal("input Blank: text\ntable BLANK: first\n| Blank || y: text |\n| Not || HAS |")
     == "accepted"
 }
+
+// The cell is on line 3, in a row that never decides.
+fn with_output(kind: Str, cell: Str) -> Text {
+  """
+    table bill: first
+    | day || total: {kind} |
+    | > 9999-12-31 || {cell} |
+    table extras: all
+    || charges: list of number | most: max of number |
+    || 1 | 2 |
+    input day: date
+    input rate: optional number
+    {linked}
+    """
+}
+
+test "a formula can name number inputs and outputs, and nothing else" {
+  expect refusal(with_output("number", "= weight * rate + fee + most")) == "accepted"
+  expect refusal(with_output("number", "= 1 + round(weight/2, 0)"))
+    == "3: `weight/2` is neither an input nor a table's output"
+  name = each("charges", "day", "size")
+  expect refusal(with_output("number", "= max(1, {name})"))
+    == "3: a formula can't use {name}, since it isn't a single number"
+}
+
+test "only a number output has formulas, and in quotes one is text" {
+  expect refusal(with_output(each("text", "date", "boolean", "one of 1, 2"), "= 1"))
+    == "3: only a number can have a formula, and total isn't one"
+  expect refusal(with_output("text", `"= 1"`)) == "accepted"
+  expect refusal(with_output("number", `"= 1"`)).starts_with("3: total has to be a number")
+  expect refusal(linked.replace("(0..2]", "= 1")) == "8: expected a value, but found `= 1`"
+}
+
+test "a name in a formula links tables, and can't make a circle" {
+  rules = with_output("number", "= fee")
+  expect load(rules).tables.map(table => table.name).filter(name => name != "extras")
+    == ["sizing", "price", "bill"]
+  expect refusal(rules.replace("4.50", "= 0 * total"))
+    == "1: a table can't feed itself, but bill needs price needs bill"
+  expect refusal("table a: first\n|| x: number | y: number |\n|| 1 | = x |")
+    == "1: a table can't feed itself, but a needs a"
+}
+
+test "a word that reads as a number is that number, even if it's also a name" {
+  book = load("input 5: number\ntable t: first\n|| x: number |\n|| = 5 |")
+  expect book.run(Map.of_pairs([("5", number("7"))])).facts.get("x") == number("5")
+}
+
+test "a sum's plain numbers are still checked if it has formulas too" {
+  rules = "table t: all\n|| x: sum of number |\n|| 999999999999999999 |\n|| = -5 |\n"
+  expect refusal(rules + "|| 1 |") == "2: x could add up to more than 18 digits"
+  expect refusal(rules + "|| = 1 |") == "accepted"
+}

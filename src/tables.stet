@@ -35,7 +35,7 @@ pub fn Table.decide(self, facts: Facts) -> Decision {
   standings = @rows.map(row => row.standing(facts))
   verdict = @verdict(standings)
   :decided(chosen) = verdict else return Decision { standings, verdict }
-  outcomes = @outcomes(chosen) catch fault {
+  outcomes = @outcomes(facts, chosen) catch fault {
     return Decision { standings, verdict: :unworkable(fault) }
   }
 
@@ -47,35 +47,59 @@ pub spec fn Table.comes_to(self, facts: Facts, decision: Decision) -> Bool {
   if decision.standings != @rows.map(row => row.standing(facts)) { return false }
   match (@verdict(decision.standings), decision.verdict) {
     (:decided(chosen), :unworkable(fault)) =>
-      @fails_with(chosen, fault) and decision.outcomes.is_empty()
+      @fails_with(facts, chosen, fault) and decision.outcomes.is_empty()
     (:decided(chosen), :decided(deciding)) =>
-      deciding == chosen and @has_outcomes(chosen, decision.outcomes)
+      deciding == chosen and @has_outcomes(facts, chosen, decision.outcomes)
     (failure, verdict) => verdict == failure and decision.outcomes.is_empty()
   }
 }
 
 // Each outcome combines its own column of the chosen rows, and of no others.
-spec fn Table.has_outcomes(self, chosen: [Size], outcomes: [Fact]) -> Bool {
+spec fn Table.has_outcomes(self, facts: Facts, chosen: [Size], outcomes: [Fact]) -> Bool {
   outcomes.size == @outputs.size and every column, output in @outputs {
-    @is_workable(chosen, column)
-      and output.combination.gives(@given(chosen, column), outcomes[column])
+    @is_workable(facts, chosen, column)
+      and output.combination.gives(@given(facts, chosen, column), outcomes[column])
   }
 }
 
-spec fn Table.fails_with(self, chosen: [Size], fault: Fault) -> Bool {
+spec fn Table.fails_with(self, facts: Facts, chosen: [Size], fault: Fault) -> Bool {
+  lacks_values = any row in chosen { @lacks_a_value(facts, row) }
   match fault {
-    :too_many_digits(column) => column < @outputs.size
-      and not @is_workable(chosen, column)
-      and every left in 0..column { @is_workable(chosen, left) }
+    :lacks_values(named) => lacks_values and named == chosen
+    :divides_by_zero(named) => not lacks_values and any at, row in chosen {
+      row == named
+        and @divides_by_zero(facts, row)
+        and every above in 0..at { not @divides_by_zero(facts, chosen[above]) }
+    }
+    :too_many_digits(column) => not lacks_values
+      and (every row in chosen { not @divides_by_zero(facts, row) })
+      and column < @outputs.size
+      and not @is_workable(facts, chosen, column)
+      and every left in 0..column { @is_workable(facts, chosen, left) }
   }
 }
 
-spec fn Table.is_workable(self, chosen: [Size], column: Int) -> Bool {
-  @outputs.get(column) is some(output) and not output.combination.overflows(@given(chosen, column))
+spec fn Table.lacks_a_value(self, facts: Facts, at: Int) -> Bool {
+  @rows.get(at) is some(row) and not row.absent_operands(facts).is_empty()
 }
 
-spec fn Table.given(self, chosen: [Size], column: Int) -> [Value] {
-  chosen.filter_map(row => (try @rows.get(row)).outputs.get(column))
+spec fn Table.divides_by_zero(self, facts: Facts, at: Int) -> Bool {
+  @rows.get(at) is some(row) and row.divides_by_zero(facts)
+}
+
+spec fn Table.is_workable(self, facts: Facts, chosen: [Size], column: Int) -> Bool {
+  (every row in chosen { @value_at(facts, row, column) is not none })
+    and @outputs.get(column) is some(output)
+    and not output.combination.overflows(@given(facts, chosen, column))
+}
+
+spec fn Table.given(self, facts: Facts, chosen: [Size], column: Int) -> [Value] {
+  chosen.filter_map(row => @value_at(facts, row, column))
+}
+
+spec fn Table.value_at(self, facts: Facts, row: Int, column: Int) -> Value? {
+  entry = try (try @rows.get(row)).outputs.get(column)
+  entry.work_out(facts)
 }
 
 // A decision depends only on what the table tests.
@@ -118,14 +142,32 @@ fn Table.verdict(self, standings: [Standing]) -> Verdict {
   if needs_a_row and verdict == :decided([]) { :no_match } else { verdict }
 }
 
-fn Table.outcomes(self, chosen: [Size]) -> List<Fact> {
-  claim if succeeds { @has_outcomes(chosen, result) }
-  claim if fails fault { @fails_with(chosen, fault) }
+fn Table.outcomes(self, facts: Facts, chosen: [Size]) -> List<Fact> {
+  claim if succeeds { @has_outcomes(facts, chosen, result) }
+  claim if fails fault { @fails_with(facts, chosen, fault) }
 
   List.filled_by(@outputs.size, column => {
-    @outputs[column].combination.combine(chosen.map(row => @rows[row].outputs[column]))
-      else fail Fault.too_many_digits(column)
+    @outcome(facts, chosen, column) else fail @fault(facts, chosen, column)
   })
+}
+
+fn Table.outcome(self, facts: Facts, chosen: [Size], column: Size) -> Fact? {
+  var given = List<Value>()
+  for row in chosen { given.push(try @rows[row].outputs[column].work_out(facts)) }
+  @outputs[column].combination.combine(given)
+}
+
+// `column` is the leftmost that has no outcome, but a fault to its right may outrank its own.
+fn Table.fault(self, facts: Facts, chosen: [Size], column: Size) -> Fault {
+  if chosen.any(row => not @rows[row].absent_operands(facts).is_empty()) {
+    return :lacks_values(copy chosen)
+  }
+
+  for row in chosen {
+    if @rows[row].divides_by_zero(facts) { return :divides_by_zero(row) }
+  }
+
+  :too_many_digits(column)
 }
 
 // Whether a later decision has the same deciding rows and outcomes, if this one has any.

@@ -15,7 +15,7 @@ fn fees(policy: Policy, combination: Combination) -> Table {
 
 fn row_for(name: Str, fee: Str) -> Row {
   condition = Condition { name, test: :any_of([:exactly(:boolean(true))]), written: "true" }
-  Row { line: 1, conditions: [condition], outputs: [number(fee)] }
+  Row { line: 1, conditions: [condition], outputs: [:value(number(fee))] }
 }
 
 fn parcel(is_heavy: Bool?, is_fragile: Bool?) -> Facts {
@@ -47,8 +47,8 @@ test "no rows have a sum, but no min or max" {
 test "each output combines its own column, and one that needs a row fails the whole table" {
   var table = fees(:all, :sum)
   table.outputs.push(Output { name: "days", combination: :max })
-  table.rows[0].outputs.push(number("3"))
-  table.rows[1].outputs.push(number("4"))
+  table.rows[0].outputs.push(:value(number("3")))
+  table.rows[1].outputs.push(:value(number("4")))
   expect table.decide(parcel(true, true)).outcomes == [:one(number("7.50")), :one(number("4"))]
   expect table.decide(parcel(true, false)).outcomes == [:one(number("5")), :one(number("3"))]
   expect table.decide(parcel(false, false))

@@ -20,19 +20,14 @@ pub fn Term.names(self) -> List<Text> {
   }
 }
 
-// The names that are missing or blank.
-pub fn Term.needs(self, facts: Facts) -> List<Text> {
-  @names().filter(name => number_in(facts, name) is none)
-}
-
-// Returns none if it needs something, divides by zero or has too many digits.
+// Returns none if it lacks a value, divides by zero or has too many digits.
 pub fn Term.work_out(self, facts: Facts) -> Number? {
   amount = try @evaluate(facts)
   amount.value.to_number(amount.places)
 }
 
 pub fn Term.divides_by_zero(self, facts: Facts) -> Bool {
-  @needs(facts).is_empty() and @evaluate(facts) is none
+  @names().all(name => number_in(facts, name) is not none) and @evaluate(facts) is none
 }
 
 // `places` is the fewest that it would be printed with.
@@ -59,6 +54,7 @@ fn Term.evaluate(self, facts: Facts) -> Amount? {
   }
 }
 
-fn number_in(facts: Facts, name: Str) -> Number? {
+// Returns none for what's missing or blank.
+pub fn number_in(facts: Facts, name: Str) -> Number? {
   if facts.get(name) is some(:one(:number(number))) { number } else { none }
 }

@@ -14,7 +14,7 @@ fn worked(written: Str, x: Str = "-2.345") -> Text {
   facts = facts_with(x)
   if term(written).work_out(facts) is some(number) { return "{number}" }
   if term(written).divides_by_zero(facts) { return "divides by zero" }
-  needed = term(written).needs(facts)
+  needed = term(written).names().filter(name => number_in(facts, name) is none)
   if needed.is_empty() { "too many digits" } else { "needs {needed.join(" ")}" }
 }
 

@@ -94,7 +94,7 @@ const line_breaks: List<Text> = [
 
 test "however a line ends, a file that's accepted has lost nothing" (seed: u64) {
   var rng = random.new(seed)
-  plain = mixed_rules.draw_rules(edit rng).text
+  plain = mixed_rules.draw_rules(edit rng, has_formulas: each(false, true)).text
   lines = plain.lines()
   odd_line = rng.below(lines.size)
   odd_break = line_breaks[rng.below(line_breaks.size)]

@@ -315,7 +315,7 @@ fn csv_line(cells: [Text]) -> Text {
 test "a drawn file of cases gives the model's reports, count and exit code" (seed: u64)
     with scenarios {
   var rng = random.new(seed)
-  rules = mixed_rules.draw_rules(edit rng)
+  rules = mixed_rules.draw_rules(edit rng, has_formulas: each(false, true))
   order = mixed_model.checked_order(rules)
 
   // The columns are in any order, and an input may have none.

@@ -2,7 +2,7 @@
 // every line of a report, and calls none of the program's code to do so.
 import random
 import ./cases
-import ./mixed_rules { Alternative, Cell, Column, Form, MixedRow, MixedTable, Rules, Sample }
+import ./mixed_rules { Alternative, Cell, Column, Form, Given, MixedRow, MixedTable, Rules, Sample }
 import ./report
 import ./rulebook
 
@@ -41,6 +41,10 @@ fn total(terms: [Sample]) -> Sample {
     places = max(places, term.places)
   }
 
+  number(rank, places)
+}
+
+fn number(rank: i128, places: Int) -> Sample {
   digits = "{max(rank, -rank)}".pad_start(19, '0')
   point = digits.size - 18
   fraction = if places == 0 { "" } else { ".{digits[point..point + places]}" }
@@ -100,13 +104,21 @@ fn Checked.line(self, label: Str, detail: Str) -> Text {
   "    {label.pad_end(10)} row {@number}, line {@row.line}: {detail}\n"
 }
 
-fn Checked.as_rule(self, table: MixedTable) -> Text {
+fn Checked.as_rule(self, table: MixedTable, known: Known, is_deciding: Bool) -> Text {
   var tests = List<Text>(), gives = List<Text>()
   for at, cell in @row.cells {
     if cell.wanted is not :anything { tests.push("{table.tested[at].name} {cell.written}") }
   }
 
-  for at, value in @row.gives { gives.push("{table.outputs[at].name} = {value.shown}") }
+  for at, given in @row.gives {
+    var parts: List<Text> = [table.outputs[at].name]
+    if given is :formula(formula) { parts.push(formula.written()) }
+    if given is :fixed(_) or is_deciding {
+      parts.push(worked_out(given, known)?.shown else panic("the row decided"))
+    }
+
+    gives.push(parts.join(" = "))
+  }
 
   "{if tests.is_empty() { "always" } else { tests.join(" and ") }} => {gives.join(", ")}"
 }
@@ -115,6 +127,47 @@ fn Checked.shortfalls(self, table: MixedTable, known: Known) -> Text {
   (@failed + @unknown)
     .map(at => "{statement(table.tested[at], known)}, and the test is {@row.cells[at].written}")
     .join("; ")
+}
+
+data Failure { reason: Text }
+
+// Returns each output's values.
+fn outcomes(table: MixedTable, deciding: [Checked], known: Known) -> List<List<Sample>> {
+  values = as_printed(known)
+  var needed = List<Text>()
+  for name in deciding.flat_map(each => each.row.named()) {
+    if not values.has(name) { _ = needed.push_unique(name) }
+  }
+
+  if not needed.is_empty() { fail Failure { reason: "needs {in_words(needed)}" } }
+  for checked in deciding {
+    if checked.row.formulas().any(formula => formula.ratio(values) is none) {
+      fail Failure { reason: "row {checked.number} divides by zero" }
+    }
+  }
+
+  List.filled_by(table.outputs.size, at => {
+    too_long = Failure { reason: "{table.outputs[at].name} has too many digits" }
+    given = deciding.map(each => worked_out(each.row.gives[at], known) else fail too_long)
+    outcome = combined(table.outputs[at].form, given)
+    if outcome.any(value => "{max(value.rank, -value.rank)}".size > 36) { fail too_long }
+    outcome
+  })
+}
+
+fn as_printed(known: Known) -> Map<Text, Text> {
+  Map.of_pairs(known.filter_map((name, values) => values.first().map(value => (name, value.shown))))
+}
+
+fn worked_out(given: Given, known: Known) -> Sample? {
+  match given {
+    :fixed(value) => value
+    :formula(formula) => {
+      ratio = try formula.ratio(as_printed(known))
+      (rank, places) = try ratio.fitted()
+      number(rank, places)
+    }
+  }
 }
 
 // Returns the table's part of the report, and adds its outcomes to what's known.
@@ -143,18 +196,22 @@ fn predict_table(table: MixedTable, edit known: Known) -> Text {
   } else if matches.is_empty() and table.outputs.any(output => output.form is not :sum | :list) {
     summary = "FAILED, no row applies"
   } else {
-    for at, output in table.outputs {
-      known[output.name] = combined(output.form, deciding.map(each => each.row.gives[at]))
+    {
+      worked = outcomes(table, deciding, known)
+      for at, output in table.outputs { known[output.name] = worked[at] }
+      summary = table.outputs.map(output => statement(output, known)).join(", ")
+      if matches.is_empty() { summary += ", as no row applies" }
+    } catch failure {
+      summary = "FAILED, {failure.reason}"
+      label = "held up"
     }
-
-    summary = table.outputs.map(output => statement(output, known)).join(", ")
-    if matches.is_empty() { summary += ", as no row applies" }
   }
 
   var text = "  {table.name} ({table.policy}): {summary}\n"
   for place, row in matches {
     is_overruled = label == "decides" and place >= deciding.size
-    text += row.line(if is_overruled { "overruled" } else { label }, row.as_rule(table))
+    role = if is_overruled { "overruled" } else { label }
+    text += row.line(role, row.as_rule(table, known, is_deciding: role == "decides"))
   }
 
   for row in open { text += row.line("can't tell", row.shortfalls(table, known)) }
@@ -189,8 +246,8 @@ pub fn checked_order(rules: Rules) -> List<Text> {
   order = rulebook.load(rules.text).tables.map(table => table.name)
   expect order.sorted() == rules.tables.map(table => table.name)
   for table in rules.tables {
-    for column in table.tested {
-      (feeder, some(_)) = column.name.cut('_') else continue
+    for name in table.tested.map(column => column.name) + table.rows.flat_map(row => row.named()) {
+      (feeder, some(_)) = name.cut('_') else continue
       expect order[..order.find(table.name) else 0].has(feeder)
     }
   }
@@ -199,9 +256,9 @@ pub fn checked_order(rules: Rules) -> List<Text> {
 }
 
 // Returns the reports, once each has been found to be as predicted.
-fn checked_reports(seed: u64) -> List<Text> {
+fn checked_reports(seed: u64, has_formulas: Bool) -> List<Text> {
   var rng = random.new(seed)
-  rules = mixed_rules.draw_rules(edit rng)
+  rules = mixed_rules.draw_rules(edit rng, has_formulas)
   book = rulebook.load(rules.text)
   order = checked_order(rules)
   List.filled_by(12, _ => {
@@ -222,17 +279,26 @@ fn checked_reports(seed: u64) -> List<Text> {
   })
 }
 
-test "linked tables of every type match the model" (seed: u64) { _ = checked_reports(seed) }
+test "linked tables of every type match the model" (seed: u64) {
+  _ = checked_reports(seed, has_formulas: each(false, true))
+}
 
-// A model that only ever saw failed tables would agree with almost anything.
-test "the drawn cases reach every kind of outcome" {
+// Each of `wanted` is how a line starts, and a part of it. Returns those that no report has.
+fn unreached(wanted: [(Str, Str)], has_formulas: Bool) -> List<(Str, Str)> {
   var lines = List<Text>()
   for seed in 0..300 {
-    for printed in checked_reports(u64(seed)) {
+    for printed in checked_reports(u64(seed), has_formulas) {
       lines.extend(printed.lines().map(line => Text(line)))
     }
   }
 
+  wanted.filter(
+    ((start, part)) => not lines.any(line => line.starts_with(start) and line.contains(part))
+  )
+}
+
+// A model that only ever saw failed tables would agree with almost anything.
+test "the drawn cases reach every kind of outcome" {
   wanted: List<(Str, Str)> = [
     ("  t", "all apply"),
     ("  t", "FAILED, needs t"),
@@ -248,7 +314,22 @@ test "the drawn cases reach every kind of outcome" {
     ("    near miss", "is blank, and the test is not "),
     ("    near miss", "= 0.300000000000000001, and the test is <= 0.3"),
   ]
-  expect wanted.filter(
-    ((start, part)) => not lines.any(line => line.starts_with(start) and line.contains(part))
-  ) == []
+  expect unreached(wanted, has_formulas: false) == []
+}
+
+test "the drawn formulas reach every kind of outcome" {
+  wanted: List<(Str, Str)> = [
+    ("  t", "FAILED, row 2 divides by zero"),
+    ("  t", "_1 has too many digits"),
+    ("    decides", " / in"),
+    ("    decides", " * t"),
+    ("    decides", " - ("),
+    ("    decides", "round(in"),
+    ("    decides", "ceiling(-"),
+    ("    decides", "floor(t"),
+    ("    overruled", "max("),
+    ("    held up", "min("),
+    ("    conflicts", " + "),
+  ]
+  expect unreached(wanted, has_formulas: true) == []
 }

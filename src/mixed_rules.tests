@@ -1,6 +1,7 @@
 // Draws rules files that mix every type, test and policy, and cases for them. This calls none of
 // the program's code. mixed_model.tests says what should come of them.
 import random { Rng }
+import ./mixed_formulas { Expression }
 
 // A value, as a cell writes it, as a case gives it and as the report shows it. Values of one type
 // compare by `rank`, which counts steps of 10^-18 for a number, and days from 1970 for a date.
@@ -79,7 +80,21 @@ pub data Alternative { sign: Text, rank: i128, high_rank: i128 = 0, written: Tex
 
 pub type Wanted = anything | blank | among(List<Alternative>)
 pub data Cell { wanted: Wanted, is_negated: Bool, written: Text }
-pub data MixedRow { cells: List<Cell>, gives: List<Sample>, line: Int = 0 }
+pub type Given = fixed(Sample) | formula(Expression)
+pub data MixedRow { cells: List<Cell>, gives: List<Given>, line: Int = 0 }
+
+fn Given.in_cell(self) -> Text {
+  match self {
+    :fixed(value) => value.in_cell
+    :formula(formula) => "= {formula.written()}"
+  }
+}
+
+pub fn MixedRow.formulas(self) -> List<Expression> {
+  @gives.filter_map(given => if given is :formula(formula) { some(formula) } else { none })
+}
+
+pub fn MixedRow.named(self) -> List<Text> { @formulas().flat_map(formula => formula.names()) }
 
 pub data MixedTable {
   name: Text,
@@ -180,7 +195,17 @@ fn draw_output(edit rng: Rng, name: Str, policy: Str) -> Column {
   Column { name, sort, form, samples: sort.samples() }
 }
 
-fn draw_table(edit rng: Rng, name: Str, known: [Column]) -> MixedTable {
+fn draw_given(edit rng: Rng, output: Column, known: [Column], has_formulas: Bool) -> Given {
+  if not has_formulas or output.sort != :number or rng.below(3) == 0 {
+    return :fixed(pick(edit rng, output.samples))
+  }
+
+  usable = known.filter(column => column.sort == :number and column.form != :list)
+  depth = rng.below(4)
+  :formula(mixed_formulas.draw(edit rng, usable.map(column => column.name), depth))
+}
+
+fn draw_table(edit rng: Rng, name: Str, known: [Column], has_formulas: Bool) -> MixedTable {
   policy = pick(edit rng, ["first", "single", "all", "all"])
   tested_count = rng.below(4)
   output_count = 1 + rng.below(2)
@@ -189,12 +214,14 @@ fn draw_table(edit rng: Rng, name: Str, known: [Column]) -> MixedTable {
   var outputs = List.filled_by(output_count, at => draw_output(edit rng, "{name}_{at}", policy))
   rows = List.filled_by(row_count, _ => MixedRow {
     cells: tested.map(column => draw_cell(edit rng, column)),
-    gives: outputs.map(output => pick(edit rng, output.samples)),
+    gives: outputs.map(output => draw_given(edit rng, output, known, has_formulas)),
   })
 
   // A test for a text that no row gives is a mistake in the rules.
   for at, edit output in outputs {
-    if output.sort == :text { output.samples = rows.map(row => row.gives[at]) }
+    if output.sort != :text { continue }
+    output.samples =
+      rows.filter_map(row => if row.gives[at] is :fixed(value) { some(value) } else { none })
   }
 
   MixedTable { name, policy, tested, outputs, rows }
@@ -204,7 +231,7 @@ fn table_line(tests: [Text], outputs: [Text]) -> Text {
   "{tests.map(test => "| {test} ").join("")}|| {outputs.join(" | ")} |"
 }
 
-pub fn draw_rules(edit rng: Rng) -> Rules {
+pub fn draw_rules(edit rng: Rng, has_formulas: Bool) -> Rules {
   inputs = List.filled_by(3, at => {
     sort = draw_sort(edit rng)
     form = pick(edit rng, [Form.plain, :plain, :optional])
@@ -213,7 +240,7 @@ pub fn draw_rules(edit rng: Rng) -> Rules {
 
   var known = copy inputs, tables = List<MixedTable>()
   for at in 0..4 {
-    table = draw_table(edit rng, "t{at}", known)
+    table = draw_table(edit rng, "t{at}", known, has_formulas)
     known.extend(table.outputs)
     tables.push(table)
   }
@@ -231,7 +258,7 @@ pub fn draw_rules(edit rng: Rng) -> Rules {
     )
     for edit row in table.rows {
       lines.push(
-        table_line(row.cells.map(cell => cell.written), row.gives.map(value => value.in_cell))
+        table_line(row.cells.map(cell => cell.written), row.gives.map(given => given.in_cell()))
       )
       row.line = lines.size
     }

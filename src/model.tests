@@ -205,3 +205,26 @@ test "damaged rules are refused or run, and never crash" (changes: [(u16, u8?); 
 }
 
 expect rulebook.load(sample).tables.size == 2
+
+const pieces: List<Text> = [
+  "a", "b", "x", "0", "3", "-0.5", "999999999999999999", "é", "min(a,", "round(", "ceiling(", "(",
+  ")", ", 18)", ",", "+", "*", " - ", " / ", "-", "/", " ", "=", "..",
+]
+
+test "a damaged formula is refused or run, and never crashes" (changes: [(u8, u8); 2]) {
+  var parts: List<Text> = ["round(", "a", " / ", "(", "3", " - ", "a", ")", ", 18)", "*", "a"]
+  for (at, piece) in changes {
+    parts[Int(at) % parts.size] = pieces[Int(piece) % pieces.size]
+  }
+
+  rules = "table t: all\n|| x: sum of number |\n|| 1 |\n|| = {parts.join("")} |\n"
+  book = rulebook.load(rules + "input a: number\ninput b: optional number") catch e {
+    expect e.line == if e.message.contains("itself") { 1 } else { 4 }
+    return
+  }
+
+  for a in ["", "0", "3", "-999999999999999999.999999999999999999"] {
+    run = book.run(cases.from_arguments(book, ["a={a}"]))
+    expect report.text(book, run, none).contains("FAILED") == not run.is_decided()
+  }
+}

@@ -30,3 +30,13 @@ table approval: single
 | not has insurance | -         || nobody           |
 | has insurance     | not world || supervisor       |
 | has insurance     | world     || "export manager" |
+
+# Past 2 kilograms there's a charge by weight, which counts each half kilogram that's begun.
+table weighing: single
+| weight || freight: number                             |
+| <= 2   || 0.00                                        |
+| > 2    || = round(0.35 * ceiling(weight - 2, 0.5), 2) |
+
+table bill: first
+|| total: number               |
+|| = fee + freight + surcharge |

@@ -42,6 +42,8 @@ test "a case goes through tables that feed one another" with scenarios {
       "  postage (first): fee = 12.00",
       "  extras (all): surcharge = 8.50, handling = [padding, insurance]",
       "  approval (single): approver = export manager",
+      "  weighing (single): freight = 0.00",
+      "  bill (first): total = 20.50",
     ]
   })
 }
@@ -253,6 +255,12 @@ test "the example's cases" with scenarios {
       "  postage (first): fee = 35.00",
       "  postage (first): fee = 35.00",
       "  postage (first): FAILED, needs size",
+    ]
+    expect outcomes(result).filter(line => line.starts_with("  bill")) == [
+      "  bill (first): total = 0.00",
+      "  bill (first): total = 43.68",
+      "  bill (first): FAILED, needs surcharge",
+      "  bill (first): FAILED, needs fee",
     ]
     expect (result.exit_code, result.stderr) == (1, "2 decided, 2 failed, 0 unreadable\n")
   })

@@ -1,6 +1,6 @@
 #!/bin/sh
-# Runs large files through the built program, $PROGRAM: many cases, a long table, a long chain and
-# a wide cell.
+# Runs large files through the built program, $PROGRAM: many cases, a long table, a long chain, a
+# wide cell and the largest formulas.
 set -eu
 
 expect_equal() {
@@ -54,3 +54,35 @@ wide "<= 1" > wide.rules
 code=0
 "$PROGRAM" wide.rules n=1 > out 2> err || code=$?
 expect_equal "the refusal" "$code $(cut -d, -f1 err)" '2 decide: wide.rules:4: a comma means "or"'
+
+# 100,000 tables, each with a formula that names the one below it.
+awk 'BEGIN {
+  for (i = 100000; i > 0; i--)
+    printf "table t%d: first\n|| v%d: number |\n|| = v%d + 0.01 |\n", i, i, i - 1
+  print "input v0: number"
+}' > chain.rules
+"$PROGRAM" chain.rules v0=0 > out
+expect_equal "the last formula" "$(tail -n 2 out | head -n 1)" "  t100000 (first): v100000 = 1000.00"
+
+# A sum of 100,001 formulas, which goes far past 18 digits and comes back.
+largest=999999999999999999.999999999999999999
+awk 'BEGIN {
+  print "input x: number\ntable swing: all\n|| y: sum of number |"
+  for (i = 0; i <= 100000; i++) print (i <= 50000 ? "|| = x |" : "|| = 0 - x |")
+}' > swing.rules
+"$PROGRAM" swing.rules x=$largest > out
+expect_equal "the final total" "$(sed -n 2p out)" "  swing (all): y = $largest"
+
+# Formulas of 1,000 characters: the deepest, and the one with the most digits.
+awk 'BEGIN {
+  deep = long = "x"
+  for (i = 0; i < 499; i++) { deep = "(" deep ")"; long = long "*x" }
+  print "input x: number\ntable deep: first\n|| y: number |\n|| =" deep " |"
+  print "table long: first\n|| z: number |\n|| =" long " |"
+}' > longest.rules
+awk -v x=$largest 'BEGIN { print "x\n-1"; for (i = 0; i < 200; i++) print x "" }' > cases.csv
+code=0
+"$PROGRAM" longest.rules --cases cases.csv > out 2> err || code=$?
+expect_equal "the tally" "$code $(cat err)" "1 1 decided, 200 failed, 0 unreadable"
+expect_equal "the deepest" "$(grep -c "deep (first): y = $largest" out)" 200
+expect_equal "the longest" "$(grep -c "FAILED, z has too many digits" out)" 200

@@ -136,7 +136,7 @@ fn parse_entry(cell: Str, field: Field) -> Entry {
     fail cells.mistake("only a number can have a formula, and {field.name} isn't one")
   }
 
-  :formula(formulas.parse(cell))
+  :formula(Box.of(formulas.parse(cell)))
 }
 
 // A text output can only be what its rows give, so a misspelled test of it can be refused.

@@ -18,8 +18,8 @@ pub fn Condition.check(self, facts: Facts) -> Answer {
   @test.check(facts.get(@name))
 }
 
-// What's written in an output's cell.
-pub type Entry = value(Value) | formula(Formula)
+// What's written in an output's cell. The box keeps the entries of a long table of values small.
+pub type Entry = value(Value) | formula(Box<Formula>)
 
 pub fn Entry.work_out(self, facts: Facts) -> Value? {
   match self {

@@ -29,15 +29,39 @@ pub spec fn Combination.gives(self, given: [Value], outcome: Fact) -> Bool {
   match self {
     :only => outcome is :one(value) and given.size > 0 and value == given[0]
     :list => outcome is :many(items) and items == given
-    :sum =>
-      outcome is :one(:number(total)) and total.units == given.sum(value => exact_position(value))
+    :sum => outcome is :one(:number(total))
+      and total.units == given.sum(value => exact_position(value))
+      and total.places == most_places(given)
     :min => outcome is :one(least)
-      and given.has(least)
+      and is_first_of_its_equals(given, least)
       and every value in given { exact_position(least) <= exact_position(value) }
     :max => outcome is :one(greatest)
-      and given.has(greatest)
+      and is_first_of_its_equals(given, greatest)
       and every value in given { exact_position(greatest) >= exact_position(value) }
   }
+}
+
+spec fn most_places(given: [Value]) -> Int {
+  last = given.last() else return 0
+  max(most_places(given[..given.size - 1]), if last is :number(amount) { amount.places } else { 0 })
+}
+
+spec fn is_first_of_its_equals(given: [Value], wanted: Value) -> Bool {
+  any at, value in given {
+    value == wanted
+      and every before in 0..at { exact_position(given[before]) != exact_position(wanted) }
+  }
+}
+
+// The same values always have the same outcome, down to the places that it's printed with.
+pub proof fn outcome_is_unique(
+  combination: Combination,
+  given: [Value],
+  first: Fact,
+  second: Fact,
+) {
+  require combination.gives(given, first), combination.gives(given, second)
+  claim first == second
 }
 
 // Only the final total counts, and not those on the way to it.
@@ -53,7 +77,10 @@ fn position_of(value: Value) -> i128 {
 
 fn total_of(given: [Value]) -> Number? {
   var total = Total()
-  for value in given {
+  for at, value in given {
+    invariant total.units() == given[..at].sum(each => exact_position(each))
+    invariant total.places() == most_places(given[..at])
+
     :number(amount) = value else panic("only numbers have a sum")
     total.add(amount)
   }

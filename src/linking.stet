@@ -147,7 +147,7 @@ fn narrowed(field: Field, given: [Value]) -> Field {
 
 fn build_table(table: DraftTable, declared: Declarations) -> Table {
   proved require is_keyed_by_name(declared)
-  claim if succeeds { result.name == table.name }
+  claim if succeeds { result.name == table.name and result.has_full_rows() }
   claim if succeeds {
     result.outputs.map(output => output.name) == table.output_names()
   }
@@ -204,6 +204,7 @@ fn operand_source(declared: Declarations, name: Str, line: Int) -> Source? {
 }
 
 fn build_row(row: DraftRow, tested: [Field], outputs: [OutputColumn]) -> Row {
+  claim if succeeds { result.outputs.size == outputs.size }
   claim if succeeds {
     every condition in result.conditions {
       any field in tested { field.name == condition.name }
@@ -233,6 +234,7 @@ fn build_row(row: DraftRow, tested: [Field], outputs: [OutputColumn]) -> Row {
 
 // Returns the tables' positions in the file, in the order that they're to run.
 fn run_order(drafted: [DraftTable], built: [Table], declared: Declarations) -> List<Int> {
+  proved require built.size == drafted.size
   claim if succeeds {
     result.size == drafted.size and every position in result { 0 <= position < drafted.size }
   }
@@ -246,6 +248,16 @@ fn run_order(drafted: [DraftTable], built: [Table], declared: Declarations) -> L
     every at, position in result {
       every name in drafted[position].tested_names() {
         if declared.get(name)?.source is some(source) { result[..at].has(source.table) }
+      }
+    }
+  }
+
+  claim if succeeds {
+    every at, position in result {
+      every name: Text {
+        if built[position].has_operand(name) and declared.get(name)?.source is some(source) {
+          result[..at].has(source.table)
+        }
       }
     }
   }
@@ -267,6 +279,7 @@ fn run_order(drafted: [DraftTable], built: [Table], declared: Declarations) -> L
 
 // Pairs each table's position with that of each table that feeds it.
 fn links(drafted: [DraftTable], built: [Table], declared: Declarations) -> List<(Int, Int)> {
+  proved require built.size == drafted.size
   claim if succeeds {
     every at, table in drafted {
       every name in table.tested_names() {
@@ -275,21 +288,41 @@ fn links(drafted: [DraftTable], built: [Table], declared: Declarations) -> List<
     }
   }
 
+  claim if succeeds {
+    every at, table in built {
+      every name: Text {
+        if table.has_operand(name) and declared.get(name)?.source is some(source) {
+          result.has((at, source.table))
+        }
+      }
+    }
+  }
+
   var found = List<(Int, Int)>()
   for at, table in drafted {
-    for column in tested_columns(table, declared) {
-      if column.source is some(source) { found.push((at, source.table)) }
-    }
-
-    for feeder in formula_feeders(built[at], declared) { found.push((at, feeder)) }
+    for feeder in feeders_of(table, built[at], declared) { found.push((at, feeder)) }
   }
 
   found
 }
 
-// The positions of the tables whose outputs are named in this one's formulas.
-fn formula_feeders(table: Table, declared: Declarations) -> List<Size> {
-  var feeders = List<Size>()
+// The positions of the tables whose outputs this one tests, or names in its formulas.
+fn feeders_of(drafted: DraftTable, table: Table, declared: Declarations) -> List<Size> {
+  claim if succeeds {
+    every name in drafted.tested_names() {
+      if declared.get(name)?.source is some(source) { result.has(source.table) }
+    }
+  }
+
+  claim if succeeds {
+    every name: Text {
+      if table.has_operand(name) and declared.get(name)?.source is some(source) {
+        result.has(source.table)
+      }
+    }
+  }
+
+  var feeders = tested_columns(drafted, declared).filter_map(column => column.source?.table)
   for row in table.rows {
     for name in row.operands() {
       if operand_source(declared, name, row.line) is some(source) { feeders.push(source.table) }

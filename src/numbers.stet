@@ -17,10 +17,32 @@ pub fn Number.zero() -> Number { Number { units: 0, places: 0 } }
 
 // Has more than `least_places` only if it needs them. Returns none for too many whole digits.
 pub fn Number.from_units(units: i128, least_places: Places) -> Number? {
+  claim result == exact_number(units, least_places)
+
   if not is_in_range(units) { return none }
   var places = least_places
-  while units % last_digit_units(places) != 0 { places += 1 }
+  while units % last_digit_units(places) != 0 {
+    invariant places_for(units, places) == places_for(units, least_places)
+
+    places += 1
+  }
+
   Number { units, places }
+}
+
+pub spec fn exact_number(units: Int, least_places: Places) -> Number? {
+  if has_room_for(units) { Number { units, places: places_for(units, least_places) } } else { none }
+}
+
+// The fewest places, from `least` up, that show every digit.
+spec fn places_for(units: Int, least: Places) -> Places {
+  decreases 18 - least
+
+  if least == 18 or units % 10.power(18 - least) == 0 {
+    least
+  } else {
+    places_for(units, least + 1)
+  }
 }
 
 // What a 1 in the last of these places is worth.
@@ -76,25 +98,31 @@ pub fn Number.plus(self, other: Number) -> Number {
   Number { units: @units + other.units, places: max(@places, other.places) }
 }
 
-// A running sum, which may have too many digits on the way to one that doesn't. Its value is
-// `carried` times 10^18, plus `rest`.
+// A running sum, which may have too many digits on the way to one that doesn't.
 pub type Total { carried: Int, rest: Number }
+  claim has_room_for(@rest.units)
+
+pub spec fn Total.units(self) -> Int { @carried * 10.power(36) + @rest.units }
+pub spec fn Total.places(self) -> Int { @rest.places }
 
 pub fn Total.new() -> Total { Total { carried: 0, rest: Number.zero() } }
 
 pub fn Total.add(edit self, amount: Number) {
+  claim @units() == (old self).units() + amount.units
+  claim @places() == max((old self).places(), amount.places)
+
   @rest = @rest.plus(amount)
-  if @rest.units >= too_many_units {
-    @rest.units -= too_many_units
-    @carried += 1
-  } else if @rest.units <= -too_many_units {
-    @rest.units += too_many_units
-    @carried -= 1
+  if not is_in_range(@rest.units) {
+    @carried += Int(@rest.units / too_many_units)
+    @rest.units %= too_many_units
   }
 }
 
 // Returns none for too many digits.
 pub fn Total.to_number(self) -> Number? {
+  claim (result is not none) == has_room_for(@units())
+  claim if result is some(number) { number.units == @units() and number.places == @places() }
+
   if not -1 <= @carried <= 1 { return none }
   units = @carried * too_many_units + @rest.units
   if is_in_range(units) { Number { ..@rest, units } } else { none }

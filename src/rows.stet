@@ -22,13 +22,28 @@ pub fn Condition.check(self, facts: Facts) -> Answer {
 pub type Entry = value(Value) | formula(Box<Formula>)
 
 pub fn Entry.work_out(self, facts: Facts) -> Value? {
+  claim result == @exact_value(facts)
+
   match self {
     :value(value) => value
     :formula(formula) => :number(try formula.term.work_out(facts))
   }
 }
 
+pub spec fn Entry.exact_value(self, facts: Facts) -> Value? {
+  match self {
+    :value(value) => value
+    :formula(formula) => :number(try formula.term.exact_result(facts))
+  }
+}
+
+pub spec fn Entry.named(self) -> [Text] {
+  if self is :formula(formula) { formula.term.named() } else { [] }
+}
+
 fn Entry.names(self) -> List<Text> {
+  claim result == @named()
+
   if self is :formula(formula) { formula.term.names() } else { [] }
 }
 
@@ -36,15 +51,39 @@ fn Entry.names(self) -> List<Text> {
 pub data Row { line: Int, conditions: List<Condition>, outputs: List<Entry> }
 
 // The names in the row's formulas, from left to right.
-pub fn Row.operands(self) -> List<Text> { @outputs.flat_map(entry => entry.names()) }
+pub fn Row.operands(self) -> List<Text> {
+  claim every name: Text { result.has(name) == @has_operand(name) }
+
+  @outputs.flat_map(entry => entry.names())
+}
+
+pub spec fn Row.has_operand(self, name: Text) -> Bool {
+  any entry in @outputs { entry.named().has(name) }
+}
 
 // Those that are missing or blank.
 pub fn Row.absent_operands(self, facts: Facts) -> List<Text> {
+  claim result.is_empty() != @lacks_a_value(facts)
+
   @operands().filter(name => terms.number_in(facts, name) is none)
 }
 
+pub spec fn Row.lacks_a_value(self, facts: Facts) -> Bool {
+  any entry in @outputs {
+    any name in entry.named() { terms.known_number(facts, name) is none }
+  }
+}
+
 pub fn Row.divides_by_zero(self, facts: Facts) -> Bool {
+  claim result == @has_zero_divisor(facts)
+
   @outputs.any(entry => entry is :formula(formula) and formula.term.divides_by_zero(facts))
+}
+
+pub spec fn Row.has_zero_divisor(self, facts: Facts) -> Bool {
+  any entry in @outputs {
+    entry is :formula(formula) and formula.term.has_zero_divisor(facts)
+  }
 }
 
 pub fn Row.conditions_that(self, facts: Facts, answer: Answer) -> List<Condition> {
@@ -119,4 +158,43 @@ pub proof fn standing_ignores_the_rest(row: Row, facts: Facts, others: Facts) {
 
   prove row.conditions.map(condition => condition.check(facts))
     == row.conditions.map(condition => condition.check(others))
+}
+
+// Whether the row's outputs have the same values, or the same faults, given either set of facts.
+pub spec fn Row.works_out_alike(self, facts: Facts, others: Facts) -> Bool {
+  @lacks_a_value(facts) == @lacks_a_value(others)
+    and @has_zero_divisor(facts) == @has_zero_divisor(others)
+    and every entry in @outputs { entry.exact_value(facts) == entry.exact_value(others) }
+}
+
+// What a row gives depends only on what its formulas name.
+pub proof fn outputs_ignore_the_rest(row: Row, facts: Facts, others: Facts) {
+  require every entry in row.outputs {
+    every name in entry.named() { facts.get(name) == others.get(name) }
+  }
+
+  claim row.works_out_alike(facts, others)
+
+  prove every entry in row.outputs {
+    if entry is :formula(formula) {
+      formula.term.exact_result(facts) == formula.term.exact_result(others)
+        and formula.term.has_zero_divisor(facts) == formula.term.has_zero_divisor(others)
+    }
+  } by {
+    if entry is :formula(written) {
+      terms.unnamed_facts_never_matter(written.term, facts, others)
+    }
+  }
+}
+
+// A row only has a value for each output if none of its formulas lacks a value or divides by zero.
+pub proof fn values_rule_out_faults(row: Row, facts: Facts) {
+  require every entry in row.outputs { entry.exact_value(facts) is not none }
+  claim not row.lacks_a_value(facts) and not row.has_zero_divisor(facts)
+
+  prove every entry in row.outputs {
+    every name in entry.named() { terms.known_number(facts, name) is not none }
+  } by {
+    if entry is :formula(formula) { terms.nothing_counts_as_zero(formula.term, facts) }
+  }
 }

@@ -14,6 +14,7 @@ import ./values { Field, Value }
 pub type Rulebook { pub readonly inputs: Map<Text, Field>, pub readonly tables: List<Table> }
   claim has_distinct_names(@inputs, @tables)
   claim is_in_order(@tables)
+  claim every table in @tables { table.has_full_rows() }
 
   // No case runs on a cell such as `>= 5, < 10`, which looks like a band but passes every value.
   claim every table in @tables {
@@ -35,11 +36,13 @@ spec fn has_distinct_names(inputs: Map<Text, Field>, tables: [Table]) -> Bool {
   }
 }
 
-// Each table comes after those that feed it: none tests its own output, or that of a later table.
+// Each table comes after those that feed it: none uses its own output, or that of a later table.
 spec fn is_in_order(tables: [Table]) -> Bool {
   every at, table in tables {
     every later in at..tables.size {
-      every output in tables[later].outputs { not table.tests(output.name) }
+      every output in tables[later].outputs {
+        not table.tests(output.name) and not table.has_operand(output.name)
+      }
     }
   }
 }
@@ -76,12 +79,12 @@ pub fn Rulebook.run(self, take inputs: Facts) -> Run {
     spec before = run.facts
     record_outcomes(edit run.facts, table, decision.outcomes)
 
-    // Neither this table nor an earlier one tests the new outcomes, so their decisions still hold.
+    // Neither this table nor an earlier one uses the new outcomes, so their decisions still hold.
     prove every done in 0..at { @tables[done].comes_to(run.facts, run.decisions[done]) } by {
-      tables.untested_facts_never_matter(@tables[done], before, run.facts, run.decisions[done])
+      tables.unused_facts_never_matter(@tables[done], before, run.facts, run.decisions[done])
     }
 
-    proof tables.untested_facts_never_matter(table, before, run.facts, decision)
+    proof tables.unused_facts_never_matter(table, before, run.facts, decision)
     run.decisions.push(decision)
   }
 

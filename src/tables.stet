@@ -13,10 +13,18 @@ pub spec fn Table.gives(self, name: Str) -> Bool {
   any output in @outputs { output.name == name }
 }
 
+pub spec fn Table.has_full_rows(self) -> Bool {
+  every row in @rows { row.outputs.size == @outputs.size }
+}
+
 pub spec fn Table.tests(self, name: Str) -> Bool {
   any row in @rows {
     any condition in row.conditions { condition.name == name }
   }
+}
+
+pub spec fn Table.has_operand(self, name: Text) -> Bool {
+  any row in @rows { row.has_operand(name) }
 }
 
 // `standings` has an item for each row. `outcomes` has one for each output if the verdict is
@@ -80,11 +88,11 @@ spec fn Table.fails_with(self, facts: Facts, chosen: [Size], fault: Fault) -> Bo
 }
 
 spec fn Table.lacks_a_value(self, facts: Facts, at: Int) -> Bool {
-  @rows.get(at) is some(row) and not row.absent_operands(facts).is_empty()
+  @rows.get(at) is some(row) and row.lacks_a_value(facts)
 }
 
 spec fn Table.divides_by_zero(self, facts: Facts, at: Int) -> Bool {
-  @rows.get(at) is some(row) and row.divides_by_zero(facts)
+  @rows.get(at) is some(row) and row.has_zero_divisor(facts)
 }
 
 spec fn Table.is_workable(self, facts: Facts, chosen: [Size], column: Int) -> Bool {
@@ -99,11 +107,11 @@ spec fn Table.given(self, facts: Facts, chosen: [Size], column: Int) -> [Value] 
 
 spec fn Table.value_at(self, facts: Facts, row: Int, column: Int) -> Value? {
   entry = try (try @rows.get(row)).outputs.get(column)
-  entry.work_out(facts)
+  entry.exact_value(facts)
 }
 
-// A decision depends only on what the table tests.
-pub proof fn untested_facts_never_matter(
+// A decision depends only on what the table tests, and what its formulas name.
+pub proof fn unused_facts_never_matter(
   table: Table,
   facts: Facts,
   others: Facts,
@@ -113,10 +121,63 @@ pub proof fn untested_facts_never_matter(
     every condition in row.conditions { facts.get(condition.name) == others.get(condition.name) }
   }
 
+  require every name: Text {
+    if table.has_operand(name) { facts.get(name) == others.get(name) }
+  }
+
   claim table.comes_to(facts, decision) == table.comes_to(others, decision)
 
   prove every row in table.rows { row.standing(facts) == row.standing(others) } by {
     rows.standing_ignores_the_rest(row, facts, others)
+  }
+
+  prove every row in table.rows { row.works_out_alike(facts, others) } by {
+    rows.outputs_ignore_the_rest(row, facts, others)
+  }
+
+  if table.verdict(decision.standings) is :decided(chosen) {
+    chosen_rows_settle_it(table, facts, others, chosen, decision)
+  }
+}
+
+// The rows that weren't chosen have no part in a table's outcomes or its fault.
+proof fn chosen_rows_settle_it(
+  table: Table,
+  facts: Facts,
+  others: Facts,
+  chosen: [Size],
+  decision: Decision,
+) {
+  require every at in chosen {
+    if table.rows.get(at) is some(row) { row.works_out_alike(facts, others) }
+  }
+
+  claim table.has_outcomes(facts, chosen, decision.outcomes)
+    == table.has_outcomes(others, chosen, decision.outcomes)
+  claim if decision.verdict is :unworkable(fault) {
+    table.fails_with(facts, chosen, fault) == table.fails_with(others, chosen, fault)
+  }
+
+  prove every column in 0..table.outputs.size {
+    every row in chosen {
+      table.value_at(facts, row, column) == table.value_at(others, row, column)
+    }
+  }
+
+  prove every column in 0..table.outputs.size {
+    table.given(facts, chosen, column) == table.given(others, chosen, column)
+  }
+
+  prove every column in 0..table.outputs.size {
+    table.is_workable(facts, chosen, column) == table.is_workable(others, chosen, column)
+  }
+
+  prove every row in chosen {
+    table.lacks_a_value(facts, row) == table.lacks_a_value(others, row)
+  }
+
+  prove every row in chosen {
+    table.divides_by_zero(facts, row) == table.divides_by_zero(others, row)
   }
 }
 
@@ -146,19 +207,45 @@ fn Table.outcomes(self, facts: Facts, chosen: [Size]) -> List<Fact> {
   claim if succeeds { @has_outcomes(facts, chosen, result) }
   claim if fails fault { @fails_with(facts, chosen, fault) }
 
-  List.filled_by(@outputs.size, column => {
-    @outcome(facts, chosen, column) else fail @fault(facts, chosen, column)
-  })
+  var outcomes = List<Fact>()
+  outcomes.reserve(@outputs.size)
+  for column in 0..@outputs.size {
+    invariant outcomes.size == column
+    invariant every left in 0..column {
+      @is_workable(facts, chosen, left)
+        and @outputs[left].combination.gives(@given(facts, chosen, left), outcomes[left])
+    }
+
+    outcomes.push(@outcome(facts, chosen, column) else fail @fault(facts, chosen, column))
+  }
+
+  outcomes
 }
 
 fn Table.outcome(self, facts: Facts, chosen: [Size], column: Size) -> Fact? {
+  require column < @outputs.size
+  claim (result is not none) == @is_workable(facts, chosen, column)
+  claim if result is some(outcome) {
+    @outputs[column].combination.gives(@given(facts, chosen, column), outcome)
+  }
+
   var given = List<Value>()
-  for row in chosen { given.push(try @rows[row].outputs[column].work_out(facts)) }
+  for at, row in chosen {
+    invariant given == @given(facts, chosen[..at], column)
+    invariant every done in 0..at { @value_at(facts, chosen[done], column) is not none }
+
+    given.push(try @rows[row].outputs[column].work_out(facts))
+  }
+
   @outputs[column].combination.combine(given)
 }
 
 // `column` is the leftmost that has no outcome, but a fault to its right may outrank its own.
 fn Table.fault(self, facts: Facts, chosen: [Size], column: Size) -> Fault {
+  proved require column < @outputs.size and not @is_workable(facts, chosen, column)
+  proved require every left in 0..column { @is_workable(facts, chosen, left) }
+  claim @fails_with(facts, chosen, result)
+
   if chosen.any(row => not @rows[row].absent_operands(facts).is_empty()) {
     return :lacks_values(copy chosen)
   }
@@ -175,7 +262,7 @@ pub spec fn Decision.stands_in(self, later: Decision) -> Bool {
   if @verdict is :decided(_) { later.verdict == @verdict and later.outcomes == @outcomes }
 }
 
-// If a table decides while something that it tests is missing, then it decides in the same way
+// If a table decides while something that it uses is missing, then it decides in the same way
 // whatever the missing values turn out to be.
 pub proof fn missing_values_never_matter(
   table: Table,
@@ -185,6 +272,11 @@ pub proof fn missing_values_never_matter(
   later: Decision,
 ) {
   require every row in table.rows { row.is_filled_in(partial, fuller) }
+  require every name: Text {
+    if table.has_operand(name) and partial.has(name) { fuller.get(name) == partial.get(name) }
+  }
+
+  require table.has_full_rows()
   require table.comes_to(partial, earlier), table.comes_to(fuller, later)
   claim earlier.stands_in(later)
 
@@ -195,4 +287,48 @@ pub proof fn missing_values_never_matter(
   }
 
   policies.decision_stands(table.policy, earlier.standings, later.standings)
+
+  // The deciding rows' formulas had results, so they name nothing that was missing.
+  if earlier.verdict is :decided(chosen) {
+    outcomes_rule_out_faults(table, partial, chosen, earlier.outcomes)
+    prove every at in chosen {
+      if table.rows.get(at) is some(row) { row.works_out_alike(partial, fuller) }
+    } by {
+      if table.rows.get(at) is some(deciding) {
+        prove not deciding.lacks_a_value(partial)
+        rows.outputs_ignore_the_rest(deciding, partial, fuller)
+      }
+    }
+
+    chosen_rows_settle_it(table, partial, fuller, chosen, earlier)
+    outcomes_rule_out_faults(table, fuller, chosen, earlier.outcomes)
+    prove later.verdict == earlier.verdict
+    prove every column, output in table.outputs {
+      later.outcomes[column] == earlier.outcomes[column]
+    } by {
+      combining.outcome_is_unique(
+        output.combination,
+        table.given(fuller, chosen, column),
+        earlier.outcomes[column],
+        later.outcomes[column],
+      )
+    }
+  }
+}
+
+// If a table has outcomes, no deciding row lacks a value or divides by zero.
+proof fn outcomes_rule_out_faults(table: Table, facts: Facts, chosen: [Size], outcomes: [Fact]) {
+  require table.has_full_rows(), table.has_outcomes(facts, chosen, outcomes)
+  claim every at in chosen {
+    not table.lacks_a_value(facts, at) and not table.divides_by_zero(facts, at)
+  } by {
+    if table.rows.get(at) is some(row) {
+      prove every column, entry in row.outputs { entry.exact_value(facts) is not none } by {
+        prove table.is_workable(facts, chosen, column)
+        prove table.value_at(facts, at, column) is not none
+      }
+
+      rows.values_rule_out_faults(row, facts)
+    }
+  }
 }

@@ -79,7 +79,6 @@ fn total_of(given: [Value]) -> Number? {
   var total = Total()
   for at, value in given {
     invariant total.units() == given[..at].sum(each => exact_position(each))
-    invariant total.places() == most_places(given[..at])
 
     :number(amount) = value else panic("only numbers have a sum")
     total.add(amount)

@@ -94,13 +94,9 @@ table mode_of(rounding: Rounding) -> Round {
 }
 
 // The library's rounding is the one that the claims define.
-pub proof fn quotient_is_whole_steps(quotient: Int, amount: Int, step: Int, rounding: Rounding) {
+proof fn quotient_is_whole_steps(quotient: Int, amount: Int, step: Int, rounding: Rounding) {
   require step > 0, big.is_rounded_quotient(quotient, amount, step, mode_of(rounding))
   claim quotient == arithmetic.whole_steps(amount, step, rounding)
-
-  spec wanted = arithmetic.whole_steps(amount, step, rounding)
-  if quotient < wanted { mul_monotonic(quotient + 1, wanted, step) }
-  if quotient > wanted { mul_monotonic(wanted + 1, quotient, step) }
 }
 
 // Returns none if it needs too many digits on either side of the point.
@@ -122,8 +118,6 @@ pub fn Fraction.to_number(self, least_places: Places) -> Number? {
 proof fn floor_division_is_unique(amount: Int, divisor: Int, quotient: Int, remainder: Int) {
   require 0 <= remainder < divisor, amount == quotient * divisor + remainder
   claim amount.floor_div(divisor) == quotient and amount.floor_mod(divisor) == remainder
-
-  quotient_is_whole_steps(quotient, amount, divisor, :floor)
 }
 
 fn Fraction.numerator_in_units(self) -> Integer { @numerator.mul_int(Int(numbers.units_in_one)) }

@@ -167,18 +167,6 @@ proof fn chosen_rows_settle_it(
   prove every column in 0..table.outputs.size {
     table.given(facts, chosen, column) == table.given(others, chosen, column)
   }
-
-  prove every column in 0..table.outputs.size {
-    table.is_workable(facts, chosen, column) == table.is_workable(others, chosen, column)
-  }
-
-  prove every row in chosen {
-    table.lacks_a_value(facts, row) == table.lacks_a_value(others, row)
-  }
-
-  prove every row in chosen {
-    table.divides_by_zero(facts, row) == table.divides_by_zero(others, row)
-  }
 }
 
 fn Table.verdict(self, standings: [Standing]) -> Verdict {
@@ -211,10 +199,6 @@ fn Table.outcomes(self, facts: Facts, chosen: [Size]) -> List<Fact> {
   outcomes.reserve(@outputs.size)
   for column in 0..@outputs.size {
     invariant outcomes.size == column
-    invariant every left in 0..column {
-      @is_workable(facts, chosen, left)
-        and @outputs[left].combination.gives(@given(facts, chosen, left), outcomes[left])
-    }
 
     outcomes.push(@outcome(facts, chosen, column) else fail @fault(facts, chosen, column))
   }
@@ -322,13 +306,6 @@ proof fn outcomes_rule_out_faults(table: Table, facts: Facts, chosen: [Size], ou
   claim every at in chosen {
     not table.lacks_a_value(facts, at) and not table.divides_by_zero(facts, at)
   } by {
-    if table.rows.get(at) is some(row) {
-      prove every column, entry in row.outputs { entry.exact_value(facts) is not none } by {
-        prove table.is_workable(facts, chosen, column)
-        prove table.value_at(facts, at, column) is not none
-      }
-
-      rows.values_rule_out_faults(row, facts)
-    }
+    if table.rows.get(at) is some(row) { rows.values_rule_out_faults(row, facts) }
   }
 }

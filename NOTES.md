@@ -1,10 +1,10 @@
 # Notes
 
 ## Open questions
-- Should a comma between two digits always be refused in a formula, as it is in a test? The ticket
-  asks for spaces only around `-` and `/`, so `max(1,2)` is accepted, and only what looks like
-  thousands, as in `max(1,000, x)`, is refused. A decimal comma, as in `max(4,50, x)`, is therefore
-  read as two terms.
+- Should `--total` also show what the other cases add up to, when some have no amount because their
+  table failed? The ticket sums "the amounts that the cases' reports show", but leaving such a case
+  out would count it as zero, against rules 2 and 6. So the total fails, as in
+  `Total: FAILED, fee is missing in 2 cases`, and no partial sum is printed.
 
 ## Rules that must always hold
 1. A table that demands a single match never picks between two rows that apply. It fails, and
@@ -25,6 +25,8 @@
 9. A missing or blank value never counts as zero in a formula. An amount that I get while an input
    is missing is the same whatever that input was.
 10. A formula sees the outcomes of the tables that it names, wherever they are in the file.
+11. A total is exact, and is the same amount in any order of the cases.
+12. Asking for a total changes no case's report.
 
 ## Other rules that a user would notice
 - Tables are reported in the order they ran, so each comes after those that feed it. A failed table
@@ -47,8 +49,8 @@
   around the cell. The report puts one space after that `=`, and shows the rest as written.
 - In a formula, only a number can have a minus sign, so `-x` is written `0 - x`. A tab counts as a
   space. `min`, `max`, `round`, `ceiling` and `floor` are names unless a `(` comes next.
-- A formula needs no space after a comma, except between a whole number and three digits, as in
-  `1,000`, which is refused as a number with commas.
+- A formula is refused if it has a comma directly between two digits, 0 to 9, even where one is part
+  of a name, as in `max(zone1,2)`. No other comma in a formula needs a space after it.
 - Two comparisons leave no value out if they overlap or meet, or stop at neighbors, such as a day
   and the next. Any other test that every value passes is accepted, such as `< 5, [5..10], > 10` or
   a list of every choice. So is `> 9999-12-31`, which none can.
@@ -65,3 +67,5 @@
 - A CSV case with a wrong value is reported on standard error, and the rest still run. Broken CSV,
   such as a row of the wrong length, ends the run there. A run that gets to the end of its file
   prints a count of the cases on standard error.
+- A total that lacks a case's amount says so, even if the other amounts add up to too many digits.
+- The name after `--total` is checked after the rules, and before the file of cases is opened.

@@ -17,11 +17,24 @@ pub fn parse(cell: Str) -> Formula {
     fail mistake("a formula can have up to {max_characters.with_commas()} characters")
   }
 
+  if has_comma_between_digits(cell) {
+    fail mistake("write a number without commas, and put a space after a comma between terms")
+  }
+
   written = cell.trim_prefix("=").trim()
   var scanner = scan.new(written)
   term = read_sum(edit scanner)
   if scanner.skip_to_token() is not none { fail unexpected(scanner, "`+`, `-`, `*` or `/`") }
   Formula { term, written }
+}
+
+// Without this, `max(4,50, fee)` would quietly be the greatest of 4, 50 and the fee.
+fn has_comma_between_digits(text: [u8]) -> Bool {
+  for at in 2..text.size {
+    if text[at - 2].is_digit() and text[at - 1] == ',' and text[at].is_digit() { return true }
+  }
+
+  false
 }
 
 fn read_sum(edit scanner: Scanner) -> Term {
@@ -65,24 +78,12 @@ fn read_factor(edit scanner: Scanner) -> Term {
 
   word = read_word(edit scanner)
   if word.is_empty() { fail unexpected(scanner, "a number or a name") }
-  if Number.parse(word) is some(number) {
-    if not word.has('.') and starts_with_thousands(scanner.rest) {
-      fail mistake("write a number without commas, and put a space after a comma between terms")
-    }
-
-    return :number(number)
-  }
-
+  if Number.parse(word) is some(number) { return :number(number) }
   if not scanner.eat_token("(") { return :name(word) }
   call = read_arguments(edit scanner, word)
   expect_sign(edit scanner, ")")
   call
 }
-
-const digits = ascii_set("0123456789")
-
-// Without this, `min(1,000, fee)` would quietly be the least of 1, 0 and the fee.
-fn starts_with_thousands(rest: Str) -> Bool { rest.starts_with(",") and rest.skip(1, digits) == 4 }
 
 fn read_arguments(edit scanner: Scanner, function: Str) -> Term {
   match function {

@@ -35,7 +35,7 @@ test "`-` and `/` need a space on each side" {
 
 test "each function" {
   expect reading("max(a, 1 + 2, 3)") == "(('a' max (1 plus 2)) max 3)"
-  expect reading("min (1,2)") == "(1 min 2)"
+  expect reading("min (1, 2)") == "(1 min 2)"
   expect reading("round(round,0)") == "('round' nearest 1)"
   expect reading("round(a, 18)") == "('a' nearest 0.000000000000000001)"
   expect reading("ceiling(floor(a, 5), 0.50)") == "(('a' floor 5) ceiling 0.50)"
@@ -48,10 +48,27 @@ test "places and steps are plain numbers" {
     == "the step has to be a plain number above zero"
 }
 
-test "a number with commas isn't taken for two terms" {
-  expect reading(each("min(1,000, a)", "max(a, 12,500.50)", "a * 1,000"))
-    .starts_with("write a number without commas")
-  expect reading("min(0.5,100, 1,2000)") == "(((0.5 min 100) min 1) min 2000)"
+test "a comma between two digits is refused, wherever it is" {
+  written = each(
+    "min(1,000, a)",
+    "max(a, 12,500.50)",
+    "a * 1,000",
+    "4,5",
+    "max(1,2)",
+    "min(0.5,100)",
+    "min(1,2000)",
+    "max(a1,2)",
+    "max(1,2nd)",
+    "round(a * 1.5,2)",
+    "ceiling(a, 0,5)",
+  )
+  expect reading(written)
+    == "write a number without commas, and put a space after a comma between terms"
+}
+
+test "no other comma needs a space" {
+  expect reading("round(weight,2)") == "('weight' nearest 0.01)"
+  expect reading("min(1,a,2,-3,(4),5 ,6)") == "((((((1 min 'a') min 2) min -3) min 4) min 5) min 6)"
 }
 
 test "anything else is refused" {

@@ -610,3 +610,18 @@ test "an unknown name, a list or a circle in a formula is refused before any cas
   expect run_rules(circular, "weight=3")
     == refused("a.rules:3: a table can't feed itself, but postage needs offers needs postage")
 }
+
+const postage = """
+  input weight: number
+
+  table postage: first
+  | weight || fee: number |
+  | <= 1 || 4.5 |
+  | > 1 || = 4.50 + 0.35 * weight |
+  """
+
+test "a decimal comma in a formula is refused, with its line" with scenarios {
+  message = "write a number without commas, and put a space after a comma between terms"
+  expect run_rules(postage.replace("4.50 + 0.35 * weight", "max(4,50, weight)"), "weight=2")
+    == refused("a.rules:6: {message}")
+}

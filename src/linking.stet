@@ -172,6 +172,7 @@ fn build_table(table: DraftTable, declared: Declarations) -> Table {
     outputs: heading.outputs.map(each => Output {
       name: each.field.name,
       combination: each.combination,
+      is_numeric: each.field.kind is :number,
     }),
     rows: table.rows.map(row => build_row(row, tested, heading.outputs)),
   }

@@ -5,7 +5,8 @@ import ./policies { Fault, Policy, Verdict }
 import ./rows { Facts, Row, Standing }
 import ./values { Value }
 
-pub data Output { name: Text, combination: Combination }
+// `is_numeric` says whether the rows give numbers, even if those are combined into a list.
+pub data Output { name: Text, combination: Combination, is_numeric: Bool }
 
 pub data Table { name: Text, policy: Policy, outputs: List<Output>, rows: List<Row> }
 

@@ -8,7 +8,7 @@ fn fees(policy: Policy, combination: Combination) -> Table {
   Table {
     name: "fees",
     policy,
-    outputs: [Output { name: "fee", combination }],
+    outputs: [Output { name: "fee", combination, is_numeric: true }],
     rows: [row_for("heavy", "5"), row_for("fragile", "2.50")],
   }
 }
@@ -46,7 +46,7 @@ test "no rows have a sum, but no min or max" {
 
 test "each output combines its own column, and one that needs a row fails the whole table" {
   var table = fees(:all, :sum)
-  table.outputs.push(Output { name: "days", combination: :max })
+  table.outputs.push(Output { name: "days", combination: :max, is_numeric: true })
   table.rows[0].outputs.push(:value(number("3")))
   table.rows[1].outputs.push(:value(number("4")))
   expect table.decide(parcel(true, true)).outcomes == [:one(number("7.50")), :one(number("4"))]

@@ -7,26 +7,36 @@ import ./cases
 import ./drafts
 import ./report
 import ./rulebook { Rulebook }
+import ./totals { GrandTotal }
 
 // Runs cases through linked decision tables, and shows the deciding rows and the near misses.
-// Exits with 0 if every table decided, 1 if one couldn't, and 2 for a mistake in what it's given.
+// Exits with 0 if every table decided, 1 if one couldn't or the total can't be given, and 2 for a
+// mistake in what it's given.
 data Options {
-  rules: cli.File,         // the file of tables
-  inputs: List<Text>,      // one case's inputs, such as weight=2.5
+  rules: cli.File,  // the file of tables
+  inputs: List<Text>,  // one case's inputs, such as weight=2.5
   cases: cli.FileOrDash?,  // a CSV file with a case in each row, or - for standard input
-} where inputs.is_empty() or cases is none, "give NAME=VALUE or --cases, but not both"
+  total: Text?,  // with --cases, end with the sum of this number output over all the cases
+}
+  where inputs.is_empty() or cases is none, "give NAME=VALUE or --cases, but not both",
+    total is none or cases is not none, "--total needs --cases"
 
 Options is cli.Cli {
-  rules as "RULES", inputs as "NAME=VALUE", cases as "--cases FILE"
+  rules as "RULES", inputs as "NAME=VALUE", cases as "--cases FILE", total as "--total NAME"
 }
 
 const trouble: u8 = 2
 
-// How many cases ended each way.
-data Tally { decided: Int = 0, failed: Int = 0, unreadable: Int = 0 }
+// How many cases ended each way, and whether a total was asked for and couldn't be given.
+data Tally {
+  decided: Int = 0,
+  failed: Int = 0,
+  unreadable: Int = 0,
+  has_failed_total: Bool = false,
+}
 
 fn Tally.exit_code(self) -> u8 {
-  if @unreadable > 0 { trouble } else if @failed > 0 { 1 } else { 0 }
+  if @unreadable > 0 { trouble } else if @failed > 0 or @has_failed_total { 1 } else { 0 }
 }
 
 fn run_one(book: Rulebook, inputs: [Text]) -> Tally {
@@ -36,7 +46,8 @@ fn run_one(book: Rulebook, inputs: [Text]) -> Tally {
 }
 
 // A case with a wrong value is reported, and the rest still run.
-fn run_file(book: Rulebook, file: cli.FileOrDash) -> Tally {
+fn run_file(book: Rulebook, file: cli.FileOrDash, total_name: Text?) -> Tally {
+  var total = total_name.map(name => GrandTotal(book, name))
   text = io.reader_or_stdin(file.path()).read_all().into_text()
     else fail cases.CaseError { message: "{file.text()}: it isn't UTF-8 text" }
   var reader = cases.open_csv(book, text), tally = Tally {}
@@ -50,10 +61,18 @@ fn run_file(book: Rulebook, file: cli.FileOrDash) -> Tally {
 
       run = book.run(facts)
       if run.is_decided() { tally.decided += 1 } else { tally.failed += 1 }
+      if edit total is some(so_far) { so_far.add(run.facts) }
       add(report.text(book, run, cases.name_of_row(reader)))
       add("\n")
     }
   )
+
+  // A case that couldn't be read has no part in the sum, which would then mislead.
+  if total is some(finished) and tally.unreadable == 0 {
+    outcome = finished.outcome()
+    tally.has_failed_total = outcome is not :amount(_)
+    io.with_stdout(add => add(report.total_line(finished.name, outcome)))
+  }
 
   io.print_error("{tally.decided} decided, {tally.failed} failed, {tally.unreadable} unreadable")
   tally
@@ -61,7 +80,8 @@ fn run_file(book: Rulebook, file: cli.FileOrDash) -> Tally {
 
 fn run_cases(options: Options) -> Tally {
   book = rulebook.load(io.read_text(options.rules.path()))
-  if options.cases is some(file) { run_file(book, file) } else { run_one(book, options.inputs) }
+  file = options.cases else return run_one(book, options.inputs)
+  run_file(book, file, options.total)
 }
 
 fn complain(message: Str) {
@@ -74,6 +94,7 @@ fn main() -> u8 {
     complain(match failure {
       drafts.RulesError(e) => "{options.rules.text()}:{e.line}: {e.message}"
       cases.CaseError(e) => e.message
+      totals.NameError(e) => e.message
       csv.ParseError(e) => "line {e.line} of the cases: {e.kind.message()}"
       io.Error(e) => "{e.unquoted()}"
     })

@@ -5,6 +5,7 @@ import ./findings { Finding, Role }
 import ./rows { Entry, Facts, Row }
 import ./rulebook { Rulebook, Run }
 import ./tables { Decision, Table }
+import ./totals { Outcome }
 import ./values { Value }
 
 pub fn text(book: Rulebook, run: Run, case_name: Str?) -> Text {
@@ -27,6 +28,14 @@ pub fn text(book: Rulebook, run: Run, case_name: Str?) -> Text {
   }
 
   report
+}
+
+pub fn total_line(name: Str, outcome: Outcome) -> Text {
+  match outcome {
+    :amount(sum) => "Total: {name} = {sum}\n"
+    :missing_in(count) => "Total: FAILED, {name} is missing in {count.with_noun("case", "cases")}\n"
+    :too_many_digits => "Total: FAILED, {name} has too many digits\n"
+  }
 }
 
 // A case's text can't add a line to the report, or send codes to the terminal.

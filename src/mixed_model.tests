@@ -7,7 +7,7 @@ import ./report
 import ./rulebook
 
 // The values of each input and output. A blank has none, and what's missing has no entry.
-type Known = Map<Text, List<Sample>>
+pub type Known = Map<Text, List<Sample>>
 
 fn Alternative.accepts(self, value: i128) -> Bool {
   match @sign {
@@ -219,7 +219,7 @@ fn predict_table(table: MixedTable, edit known: Known) -> Text {
   text
 }
 
-pub data Prediction { report: Text, is_decided: Bool }
+pub data Prediction { report: Text, is_decided: Bool, known: Known }
 
 // `order` has the tables' names in the order that they're to be reported.
 pub fn predict(rules: Rules, given: [Sample?], title: Str, order: [Text]) -> Prediction {
@@ -238,7 +238,24 @@ pub fn predict(rules: Rules, given: [Sample?], title: Str, order: [Text]) -> Pre
   Prediction {
     report: "{title}: {inputs}\n{order.map(name => parts[name]).join("")}",
     is_decided: rules.tables.all(table => known.has(table.outputs[0].name)),
+    known,
   }
+}
+
+// The line that `--total` adds after these cases.
+pub fn predict_total(name: Str, predictions: [Prediction]) -> Text {
+  amounts = predictions.filter_map(each => each.known.get(name)?.first())
+  lacking = predictions.size - amounts.size
+  if lacking > 0 {
+    return "Total: FAILED, {name} is missing in {lacking} case{if lacking > 1 { "s" } else { "" }}\n"
+  }
+
+  sum = total(amounts).shown
+  if sum.trim_prefix("-").cut('.').0.size > 18 {
+    return "Total: FAILED, {name} has too many digits\n"
+  }
+
+  "Total: {name} = {sum}\n"
 }
 
 // Any order will do that has each table once, after those that feed it.

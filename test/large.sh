@@ -1,6 +1,6 @@
 #!/bin/sh
 # Runs large files through the built program, $PROGRAM: many cases, a long table, a long chain, a
-# wide cell and the largest formulas.
+# wide cell, the largest formulas and a long total.
 set -eu
 
 expect_equal() {
@@ -86,3 +86,14 @@ code=0
 expect_equal "the tally" "$code $(cat err)" "1 1 decided, 200 failed, 0 unreadable"
 expect_equal "the deepest" "$(grep -c "deep (first): y = $largest" out)" 200
 expect_equal "the longest" "$(grep -c "FAILED, z has too many digits" out)" 200
+
+# A total of 100,001 cases, which goes far past 18 digits and comes back.
+printf 'input x: number\ntable same: first\n|| y: number |\n|| = x |\n' > same.rules
+awk -v x=$largest 'BEGIN {
+  print "x"
+  for (i = 0; i <= 100000; i++) print (i <= 50000 ? "" : "-") x
+}' > cases.csv
+"$PROGRAM" same.rules --cases cases.csv > plain 2> err
+"$PROGRAM" same.rules --cases cases.csv --total y > out 2> err
+expect_equal "the total" "$(tail -n 1 out)" "Total: y = $largest"
+expect_equal "the reports above it" "$(sed '$d' out | cksum)" "$(cksum < plain)"

@@ -7,16 +7,44 @@ import ./rulebook { Rulebook }
 pub data NameError { message: Text }
 
 // `missing` counts the cases that have no amount, because the output's table failed.
-pub type GrandTotal { pub readonly name: Text, sum: Total, missing: Int }
+pub type GrandTotal {
+  pub readonly name: Text,
+  sum: Total = Total(),
+  missing: Int = 0,
+  counted: ProofOnly<List<Number?>> = proof_only([]),
+}
+  claim @sum.units() == exact_sum(@counted) and @sum.places() == most_places(@counted)
+  claim @missing == @counted.count(amount => amount is none)
+
+spec fn exact_sum(amounts: [Number?]) -> Int { amounts.sum(amount => amount?.units else 0) }
+
+spec fn most_places(amounts: [Number?]) -> Int {
+  claim every amount in amounts { (amount?.places else 0) <= result }
+  claim result == 0 or any amount in amounts { amount?.places == result }
+
+  last = amounts.last() else return 0
+  max(most_places(amounts[..amounts.size - 1]), last?.places else 0)
+}
+
+spec fn amount_in(facts: Facts, name: Str) -> Number? {
+  if facts.get(name) is some(:one(:number(amount))) { amount } else { none }
+}
 
 pub type Outcome = amount(Number) | missing_in(Int) | too_many_digits
 
 pub fn GrandTotal.new(book: Rulebook, name: Str) -> GrandTotal {
+  claim if succeeds { result.name == name and result.counted.is_empty() }
+  claim succeeds == any table in book.tables {
+    any output in table.outputs {
+      output.name == name and output.is_numeric and output.combination != :list
+    }
+  }
+
   if refusal(book, name) is some(reason) {
     fail NameError { message: "can't total `{name}`, since {reason}" }
   }
 
-  GrandTotal { name, sum: Total(), missing: 0 }
+  GrandTotal { name }
 }
 
 fn refusal(book: Rulebook, name: Str) -> Str? {
@@ -32,6 +60,9 @@ fn refusal(book: Rulebook, name: Str) -> Str? {
 
 // Counts a case, given the facts at the end of its run.
 pub fn GrandTotal.add(edit self, facts: Facts) {
+  claim @name == old @name and @counted == old @counted + [amount_in(facts, @name)]
+
+  @counted = proof_only(@counted + [amount_in(facts, @name)])
   match facts.get(@name) {
     none => @missing += 1
     some(:one(:number(amount))) => @sum.add(amount)
@@ -41,6 +72,53 @@ pub fn GrandTotal.add(edit self, facts: Facts) {
 
 // A sum of just the other cases would count a missing amount as zero, so none is given.
 pub fn GrandTotal.outcome(self) -> Outcome {
+  spec is_complete = every amount in @counted { amount is not none }
+  claim match result {
+    :amount(total) => is_complete
+      and numbers.has_room_for(total.units)
+      and total.units == exact_sum(@counted)
+      and total.places == most_places(@counted)
+    :missing_in(count) => not is_complete and count == @counted.count(amount => amount is none)
+    :too_many_digits => is_complete and not numbers.has_room_for(exact_sum(@counted))
+  }
+
   if @missing > 0 { return :missing_in(@missing) }
   :amount(@sum.to_number() else return :too_many_digits)
+}
+
+// The same amounts in any order give the same total, down to its places, or the same failure.
+pub proof fn order_never_matters(first: GrandTotal, second: GrandTotal) {
+  require is_permutation(first.counted, second.counted)
+  claim first.outcome() == second.outcome()
+}
+
+// If I get a total while some cases lack inputs, I'd get the same one whatever those inputs were.
+pub proof fn missing_inputs_never_matter(
+  book: Rulebook,
+  partial: [Facts],
+  fuller: [Facts],
+  earlier: GrandTotal,
+  later: GrandTotal,
+) {
+  require earlier.name == later.name
+  require earlier.is_over(book, partial), later.is_over(book, fuller), partial.size == fuller.size
+  require every at, inputs in partial { rows.fills_in(inputs, fuller[at]) }
+  claim if earlier.outcome() is :amount(_) { later.outcome() == earlier.outcome() }
+
+  prove every at, amount in earlier.counted {
+    if amount is not none { later.counted[at] == amount }
+  } by {
+    rulebook.missing_inputs_never_matter(book, partial[at], fuller[at])
+  }
+
+  prove if earlier.outcome() is :amount(_) { later.counted == earlier.counted }
+}
+
+// Whether this has counted the runs of just these cases.
+spec fn GrandTotal.is_over(self, book: Rulebook, cases: [Facts]) -> Bool {
+  @counted.size == cases.size and every at, inputs in cases {
+    book.are_inputs(inputs)
+      and book.run(inputs) returns _
+      and @counted[at] == amount_in(book.run(inputs).facts, @name)
+  }
 }

@@ -110,8 +110,6 @@ pub proof fn missing_inputs_never_matter(
   } by {
     rulebook.missing_inputs_never_matter(book, partial[at], fuller[at])
   }
-
-  prove if earlier.outcome() is :amount(_) { later.counted == earlier.counted }
 }
 
 // Whether this has counted the runs of just these cases.

@@ -6,7 +6,8 @@ import ./rulebook { Rulebook }
 // The name that can't be totaled and why, in words for the user.
 pub data NameError { message: Text }
 
-// `missing` counts the cases that have no amount, because the output's table failed.
+// `missing` counts the cases that have no amount, because the output's table failed. `counted` has
+// each case's amount, for the proofs alone.
 pub type GrandTotal {
   pub readonly name: Text,
   sum: Total = Total(),

@@ -43,3 +43,43 @@ All of it was on the built program.
   was printed just when the exit code wasn't 2.
 - **Size:** 200,000 parcels with a total, 40,000 choices or texts that feed 40,000 rows, 100,000
   rows in conflict, a circle of 100,000 tables, 4,000 inputs and 50,000 outputs. None took over 4 s.
+
+## 2027-01-07, of c062e78
+No bug found. This review looked where the one above didn't, and its seven questions still stand.
+
+### For the owner to decide
+These also follow README.md or NOTES.md, and exit with 0. Unless it says otherwise, each has
+`input zone: text`, and a first-match table where `home` pays 4 and `-` pays 9.
+
+8. **A text input takes a stand-in for a missing value as a real one.** `NULL`, `N/A` and `-`, as
+   exports write them, each pay 9, where an empty cell fails with `needs zone`. `Home` misses its
+   row too, and in a table of only sums gives `fee = 0, as no row applies`. An input that's declared
+   `one of` refuses what isn't a choice. Should README.md advise that wherever the values are known?
+9. **A line that isn't a case can add to a total.** Two files joined by `cat`, as `case,zone`,
+   `a,home`, `case,zone`, `b,home`, give `Total: fee = 17` in place of 8. That takes a file of only
+   text columns. And if `zone` is optional, each line of bare commas that a spreadsheet leaves at
+   the end adds 9. Should a repeated heading, or a row with every cell empty, be refused?
+10. **A word that's meant as a catch-all is taken as text.** In a table of sums with the rows
+    `home` for 4 and `any` for 2, `zone=home` gives 4 in place of 6. So do `else` and `_`. Only the
+    near miss shows it. Should these need quotes, as `Blank` and `--` do?
+11. **Two stray quotes can merge cases.** With `"` as a ditto mark, the rows `box,home`, `",home`,
+    `lamp,home` and `",home` are two cases, and give `Total: fee = 8` in place of 16. That's valid
+    CSV, though no test can name a text with a line break. Should a cell with one be refused?
+
+### What was tried
+All of it was on the built program.
+- **Reading the rules:** 4,000 random files of four linked tables, on 48,000 cases, against a new
+  model in Python. They had keywords as names, texts such as `x||y`, `a #b` and `5" pipe`, odd
+  spacing, comments, shuffled declarations and both line endings. Every report, line number and
+  exit code agreed. About 90 more tests were written by hand, many in other notations.
+- **Dates and booleans:** leap days, the years 0000 and 9999, days that don't exist, and other forms.
+- **The command line:** options before the rules, `--`, `--cases=FILE`, shortened and empty options,
+  folders, odd file names, `/dev/stdin`, closed streams and a total's name in another script.
+- **Exported CSV:** quoted headings, cells of several lines, semicolons, tabs, `sep=`, UTF-16 and
+  Ctrl-Z. Errors stay in order with the reports when both go to one file.
+- **Two sizes at once:** 20,000 cases with 1,200 rows, 300 columns, a cell of 10,000 texts or a very
+  long formula. Also 1,000 tables that test 40,000 choices, 3,000 tables with up to 100 feeders
+  each, 2,000,000 cases and a 48 MB cell. None took over 3 s.
+- **Long tables on many cases:** each case is tried on every row. 20,000 cases took 32 s on 27,000
+  rows of three tests. On 1,000 rows of one test they took 4 s but printed 1.2 GB, since every other
+  row is a near miss.

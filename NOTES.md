@@ -1,10 +1,7 @@
 # Notes
 
 ## Open questions
-- Should `--total` also show what the other cases add up to, when some have no amount because their
-  table failed? The ticket sums "the amounts that the cases' reports show", but leaving such a case
-  out would count it as zero, against rules 2 and 6. So the total fails, as in
-  `Total: FAILED, fee is missing in 2 cases`, and no partial sum is printed.
+None.
 
 ## Rules that must always hold
 1. A table that demands a single match never picks between two rows that apply. It fails, and
@@ -27,6 +24,7 @@
 10. A formula sees the outcomes of the tables that it names, wherever they are in the file.
 11. A total is exact, and is the same amount in any order of the cases.
 12. Asking for a total changes no case's report.
+13. A total that fails shows no sum of the other cases.
 
 ## Other rules that a user would notice
 - Tables are reported in the order they ran, so each comes after those that feed it. A failed table

@@ -857,3 +857,70 @@ test "--total needs --cases, and is given once" with scenarios {
   expect run_rules(postage, "--cases - --total fee --total fee", "weight\n2\n")
     == refused("--total was given twice (see --help)")
 }
+
+const coupons = """
+  input coupon: optional text
+
+  table fees: first
+  | coupon || fee: number |
+  | FREE || 0 |
+  | - || 5 |
+  """
+
+const empty_line = `this line is empty, so write "" for an empty value, or else remove the line`
+
+// What a run over c.csv prints on standard error, if it complains of these lines and no case fails.
+fn complaints(lines: [(Int, Str)], decided: Int) -> Text {
+  lines.map(((line, message)) => "decide: c.csv:{line}: {message}\n").join("")
+    + "{decided} decided, 0 failed, {lines.size} unreadable\n"
+}
+
+test "each empty line between the rows of one column is unreadable" with scenarios {
+  expected = """
+    Case (line 2): coupon = FREE
+      fees (first): fee = 0
+        decides    row 1, line 5: coupon FREE => fee = 0
+        overruled  row 2, line 6: always => fee = 5
+
+    Case (line 5): coupon = X
+      fees (first): fee = 5
+        decides    row 2, line 6: always => fee = 5
+        near miss  row 1, line 5: coupon = X, and the test is FREE
+
+
+    """
+  expect run_total(coupons, "fee", "coupon\nFREE\n\n\nX\n") == CommandResult {
+    exit_code: 2,
+    stdout: expected,
+    stderr: complaints([(3, empty_line), (4, empty_line)], decided: 2),
+  }
+}
+
+test "empty lines before the heading and after the last row are skipped" with scenarios {
+  expected = """
+    Case (line 3): coupon = FREE
+      fees (first): fee = 0
+        decides    row 1, line 5: coupon FREE => fee = 0
+        overruled  row 2, line 6: always => fee = 5
+
+    Case (line 4): coupon is blank
+      fees (first): fee = 5
+        decides    row 2, line 6: always => fee = 5
+        near miss  row 1, line 5: coupon is blank, and the test is FREE
+
+    Case (line 5): coupon is blank
+      fees (first): fee = 5
+        decides    row 2, line 6: always => fee = 5
+        near miss  row 1, line 5: coupon is blank, and the test is FREE
+
+    Case (line 6): coupon = X
+      fees (first): fee = 5
+        decides    row 2, line 6: always => fee = 5
+        near miss  row 1, line 5: coupon = X, and the test is FREE
+
+    Total: fee = 15
+
+    """
+  expect run_total(coupons, "fee", "\ncoupon\nFREE\n\"\"\n \nX\n\n\n")
+    == CommandResult { stdout: expected, stderr: complaints([], decided: 4) }
+}

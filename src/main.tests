@@ -1,6 +1,7 @@
 // These tests run the real main on a simulated machine.
 import random
 import server/scenarios { CommandResult, run_command }
+import ./line_model
 import ./mixed_model { Prediction }
 import ./mixed_rules
 
@@ -923,4 +924,29 @@ test "empty lines before the heading and after the last row are skipped" with sc
     """
   expect run_total(coupons, "fee", "\ncoupon\nFREE\n\"\"\n \nX\n\n\n")
     == CommandResult { stdout: expected, stderr: complaints([], decided: 4) }
+}
+
+test "each line of a file is run, reported or skipped as the model says" (file: line_model.File)
+    with scenarios {
+  expected = file.expected()
+  result = run_total(line_model.rules, "fee", file.text())
+  expect outcomes(result).filter(line => line.starts_with("Case")) == expected.cases
+
+  messages = result.stderr.lines()
+  expect messages.last()
+    == "{expected.cases.size} decided, 0 failed, {expected.complaints.size} unreadable"
+  expect messages.size == expected.complaints.size + 1
+  for at, complaint in expected.complaints {
+    expect messages[at].starts_with("decide: c.csv:{complaint.line}: ")
+    expect messages[at].contains(complaint.advice)
+  }
+
+  is_readable = expected.complaints.is_empty()
+  without = run_rules(line_model.rules, "--cases -", file.text())
+  expect without.exit_code == if is_readable { 0 } else { 2 }
+  expect result == CommandResult {
+    exit_code: without.exit_code,
+    stdout: without.stdout + if is_readable { "Total: fee = {expected.total}\n" } else { "" },
+    stderr: without.stderr.replace("decide: -:", "decide: c.csv:"),
+  }
 }

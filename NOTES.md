@@ -25,6 +25,8 @@ None.
 11. A total is exact, and is the same amount in any order of the cases.
 12. Asking for a total changes no case's report.
 13. A total that fails shows no sum of the other cases.
+14. Every line between the heading and the last row is run as one case or reported as part of an
+    unreadable row, except an empty line in a file of several columns.
 
 ## Other rules that a user would notice
 - Tables are reported in the order they ran, so each comes after those that feed it. A failed table
@@ -62,8 +64,7 @@ None.
 - A CSV file needs no column for an optional input, which is then blank in every case.
 - A line of spaces in a CSV file is a row with one empty cell. So it's a case in a file of one
   column, and ends the run in any other.
-- A CSV case with a wrong value is reported on standard error, and the rest still run. Broken CSV,
-  such as a row of the wrong length, ends the run there. A run that gets to the end of its file
-  prints a count of the cases on standard error.
+- Broken CSV, such as a row of the wrong length, ends the run there. A run that gets to the end of
+  its file prints a count of the cases on standard error.
 - A total that lacks a case's amount says so, even if the other amounts add up to too many digits.
 - The name after `--total` is checked after the rules, and before the file of cases is opened.

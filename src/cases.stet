@@ -1,10 +1,10 @@
 // Turns what a user gave for a case into facts.
-import csv
 import system
 import unicode
 import ./conditions { Fact }
 import ./rows { Facts }
 import ./rulebook { Rulebook }
+import ./sheets { Record, Sheet }
 import ./values { Field }
 
 pub data CaseError { message: Text }
@@ -32,28 +32,37 @@ pub fn from_arguments(book: Rulebook, arguments: [Text]) -> Facts {
 const name_column = "case"
 
 // Reads a CSV file's heading, which has a column for each input that its cases give.
-pub fn open_csv(book: Rulebook, text: Str) -> csv.Reader {
-  var reader = csv.named_reader(text, ',')
-  reader.rename_columns(name => unicode.trim(name))
-  if reader.names.is_empty() { fail CaseError { message: "the file of cases is empty" } }
-  for name in reader.names {
+pub fn open_csv(book: Rulebook, text: Str) -> Sheet {
+  sheet = Sheet(text)
+  if sheet.names.is_empty() { fail CaseError { message: "the file of cases is empty" } }
+  for name in sheet.names {
     if name != name_column { check_is_input(book, name) }
   }
 
-  reader
+  sheet
 }
 
-// Reads the row that the reader is on.
-pub fn from_row(book: Rulebook, reader: csv.Reader) -> Facts {
-  claim if succeeds { book.are_inputs(result) }
-
-  facts_from(book, name => reader.get(name))
-}
+pub data Case { name: Text, facts: Facts }
 
 // A case that isn't given a name is known by its line.
-pub fn name_of_row(reader: csv.Reader) -> Text {
-  name = unicode.trim(reader.get(name_column) else "")
-  if name.is_empty() { "line {reader.line}" } else { name }
+pub fn from_row(book: Rulebook, sheet: Sheet, record: Record) -> Case {
+  claim if succeeds { book.are_inputs(result.facts) }
+
+  cells = sheet.cells_of(record) catch sheets.Slip(slip) {
+    fail CaseError { message: slip.message }
+  }
+
+  name = unicode.trim(cell_under(name_column, sheet.names, cells) else "")
+  Case {
+    name: if name.is_empty() { "line {record.line}" } else { name },
+    facts: facts_from(book, input => cell_under(input, sheet.names, cells)),
+  }
+}
+
+fn cell_under(name: Str, heading: [Text], cells: [Text]) -> Str? {
+  require cells.size == heading.size
+
+  cells[try heading.find(name)]
 }
 
 // A misspelled name is refused, since an optional input would quietly be taken as blank.

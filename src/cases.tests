@@ -7,9 +7,10 @@ fn as_argument(book: Rulebook, typed: [u8]) -> Facts? {
 
 fn as_csv(book: Rulebook, typed: [u8]) -> Facts? {
   text = try concat(["city\n\"", typed.replace("\"", "\"\""), "\"\n"]).into_text()
-  var reader = open_csv(book, text)
-  expect reader.next()
-  from_row(book, reader) catch _ { return none }
+  var sheet = open_csv(book, text)
+  record = sheet.next() else panic("the file has a row")
+  case = from_row(book, sheet, record) catch _ { return none }
+  case.facts
 }
 
 test "any bytes mean the same in an argument as in a CSV file" (raw: List<u8>, text: Text) {

@@ -45,24 +45,24 @@ fn run_one(book: Rulebook, inputs: [Text]) -> Tally {
   if run.is_decided() { Tally { decided: 1 } } else { Tally { failed: 1 } }
 }
 
-// A case with a wrong value is reported, and the rest still run.
+// A row that can't be read as a case is reported, and the rest still run.
 fn run_file(book: Rulebook, file: cli.FileOrDash, total_name: Text?) -> Tally {
   var total = total_name.map(name => GrandTotal(book, name))
   text = io.reader_or_stdin(file.path()).read_all().into_text()
     else fail cases.CaseError { message: "{file.text()}: it isn't UTF-8 text" }
-  var reader = cases.open_csv(book, text), tally = Tally {}
+  var sheet = cases.open_csv(book, text), tally = Tally {}
   io.with_stdout(
-    add => while reader.next() {
-      facts = cases.from_row(book, reader) catch e {
-        complain("{file.text()}:{reader.line}: {e.message}")
+    add => while sheet.next() is some(record) {
+      case = cases.from_row(book, sheet, record) catch cases.CaseError(e) {
+        complain("{file.text()}:{record.line}: {e.message}")
         tally.unreadable += 1
         continue
       }
 
-      run = book.run(facts)
+      run = book.run(case.facts)
       if run.is_decided() { tally.decided += 1 } else { tally.failed += 1 }
       if edit total is some(so_far) { so_far.add(run.facts) }
-      add(report.text(book, run, cases.name_of_row(reader)))
+      add(report.text(book, run, case.name))
       add("\n")
     }
   )

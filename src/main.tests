@@ -237,8 +237,7 @@ test "each row of a CSV file is a case, and nothing carries over between them" w
   })
 }
 
-test "an empty CSV line is skipped, but a pair of quotes or a line of spaces is a case"
-    with scenarios {
+test "an empty CSV line isn't a case, but a pair of quotes or a line of spaces is" with scenarios {
   with_tool(() => {
     result = run_command("discounts --cases -", input: "total\n\n\"\"\n  \n")
     expect outcomes(result).filter(line => line.starts_with("Case")) == [
@@ -949,4 +948,15 @@ test "each line of a file is run, reported or skipped as the model says" (file: 
     stdout: without.stdout + if is_readable { "Total: fee = {expected.total}\n" } else { "" },
     stderr: without.stderr.replace("decide: -:", "decide: c.csv:"),
   }
+}
+
+test "broken CSV ends the run at its own line, after the empty lines above it" with scenarios {
+  (row, line, reason) = each(
+    ("a,b", 3, "a row has a different number of cells than the header"),
+    ("\"a", 3, "a quote isn't closed"),
+    ("\"a\nb\"c", 4, "there's text after a cell's closing quote"),
+    ("\u{feff}\"a\"", 3, "an unquoted cell contains a quote"),
+  )
+  expect run_total(coupons, "fee", "coupon\n\n{row}\nFREE\n")
+    == refused("c.csv:2: {empty_line}\ndecide: line {line} of the cases: {reason}")
 }

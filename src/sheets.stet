@@ -1,0 +1,79 @@
+// Splits a CSV file into its heading and its rows. csv.Reader is given one row at a time, since in
+// a whole file it passes over empty lines without a word.
+import csv
+import unicode
+
+// `names` is the heading, which an empty file lacks. `rest` is still to be read, and begins at
+// `line`.
+pub type Sheet { pub readonly names: List<Text>, rest: Str, line: Int = 1 }
+
+// A row as it's written, without its line ending. `line` is where it begins.
+pub data Record { line: Int, written: Str }
+
+pub fn Sheet.new(text: Str) -> Sheet {
+  var heading = csv.named_reader(text, ',')
+  heading.rename_columns(name => unicode.trim(name))
+  rest = without_last_line_endings(text.trim_prefix("\u{feff}"))
+  var sheet = Sheet { names: heading.names, rest }
+
+  // The heading is the first line that isn't empty.
+  while sheet.take_record() is some(record) and record.written.is_empty() {}
+  sheet
+}
+
+fn without_last_line_endings(text: Str) -> Str {
+  var kept = text
+  while kept.strip_suffix("\n") is some(shorter) { kept = shorter.trim_suffix("\r") }
+  kept
+}
+
+// In a file of one column, an empty line may stand for an empty cell, so it isn't skipped.
+pub fn Sheet.next(edit self) -> Record? {
+  loop {
+    record = try @take_record()
+    if @names.size == 1 or not record.written.is_empty() { return record }
+  }
+}
+
+// A row ends at the first line ending that isn't in quotes.
+fn Sheet.take_record(edit self) -> Record? {
+  if @rest.is_empty() { return none }
+  (text, line) = (@rest, @line)
+  var is_quoted = false
+  for at, byte in text.bytes {
+    if byte == '"' { is_quoted = not is_quoted }
+    if byte != '\n' { continue }
+    @line += 1
+    if is_quoted { continue }
+    @rest = text[at + 1..]
+    return Record { line, written: text[..at].trim_suffix("\r") }
+  }
+
+  @rest = ""
+  Record { line, written: text }
+}
+
+// Why a row can't be taken for a case, whatever the rules are.
+pub table Slip | message: Str {
+  empty_line   | `this line is empty, so write "" for an empty value, or else remove the line`
+}
+
+// Returns a cell for each column. Fails with a Slip, or with csv.ParseError for broken CSV.
+pub fn Sheet.cells_of(self, record: Record) -> List<Text> {
+  claim if succeeds { result.size == @names.size }
+
+  if record.written.is_empty() { fail Slip.empty_line }
+  cells = record.parse()
+  if cells.size != @names.size {
+    fail csv.ParseError { line: record.line, kind: :wrong_cell_count }
+  }
+
+  cells
+}
+
+fn Record.parse(self) -> List<Text> {
+  // Unlike csv.reader, this one doesn't drop a byte order mark.
+  var reader = csv.reader_with_blank_lines(@written, ',')
+  _ = reader.next() catch e { fail csv.ParseError { ..e, line: @line + e.line - 1 } }
+  reader.row
+}

@@ -960,3 +960,66 @@ test "broken CSV ends the run at its own line, after the empty lines above it" w
   expect run_total(coupons, "fee", "coupon\n\n{row}\nFREE\n")
     == refused("c.csv:2: {empty_line}\ndecide: line {line} of the cases: {reason}")
 }
+
+const zones = """
+  input zone: optional text
+
+  table fees: first
+  | zone || fee: number |
+  | home || 4 |
+  | - || 9 |
+  """
+
+// What those rules print for a case of this name that goes home.
+fn home_report(name: Str) -> Text {
+  """
+    Case ({name}): zone = home
+      fees (first): fee = 4
+        decides    row 1, line 5: zone home => fee = 4
+        overruled  row 2, line 6: always => fee = 9
+
+
+    """
+}
+
+const repeated_heading = "this row repeats the heading, so remove it"
+const empty_cells = "every cell of this row is empty, so remove it, or name it in a `case` column"
+
+test "the heading of a second export is unreadable" with scenarios {
+  heading = each("case,zone", "\u{feff}case,zone", "\u{feff}\"case\",\"zone\"", " case , zone")
+  expect run_total(zones, "fee", "\u{feff}case,zone\r\na,home\r\n{heading}\r\nb,home\r\n")
+    == CommandResult {
+      exit_code: 2,
+      stdout: home_report("a") + home_report("b"),
+      stderr: complaints([(3, repeated_heading)], decided: 2),
+    }
+}
+
+test "a row of empty cells is unreadable, unless it's named" with scenarios {
+  blank_report = """
+    Case (b): zone is blank
+      fees (first): fee = 9
+        decides    row 2, line 6: always => fee = 9
+        near miss  row 1, line 5: zone is blank, and the test is home
+
+
+    """
+  expect run_total(zones, "fee", "case,zone\na,home\n\nb,\n,\n , \n") == CommandResult {
+    exit_code: 2,
+    stdout: home_report("a") + blank_report,
+    stderr: complaints([(5, empty_cells), (6, empty_cells)], decided: 2),
+  }
+}
+
+test "a line of bare commas is unreadable, however many it has" with scenarios {
+  expect run_total(zones, "fee", "zone\n{each(",", ",,,")}\nhome\n") == CommandResult {
+    exit_code: 2,
+    stdout: home_report("line 3"),
+    stderr: complaints([(2, empty_cells)], decided: 1),
+  }
+}
+
+test "a row that's only like the heading is a case" with scenarios {
+  row = each("case,home", "a,zone", "zone,case", "Case,zone", "case,\u{feff}zone")
+  expect run_total(zones, "fee", "case,zone\n{row}\n").stderr == complaints([], decided: 1)
+}

@@ -27,9 +27,10 @@ pub table Content | value: Str {
 
 pub data Style { is_quoted: Bool, is_padded: Bool }
 pub data Cell { content: Content, style: Style }
+pub data Heading { style: Style, has_byte_order_mark: Bool }
 
 // A row has as many of these cells as the file has columns.
-pub type Part = empty_line | row([Cell; 3])
+pub type Part = empty_line | row([Cell; 3]) | heading(Heading)
 
 pub data File {
   columns: Columns,
@@ -51,6 +52,10 @@ fn File.write(self, part: Part) -> Text {
     :empty_line => ""
     :row(cells) =>
       cells[..@columns.names.size].map(cell => cell.style.write(cell.content.value)).join(",")
+    :heading(heading) => {
+      mark = if heading.has_byte_order_mark { "\u{feff}" } else { "" }
+      mark + @columns.names.map(name => heading.style.write(name)).join(",")
+    }
   }
 }
 
@@ -76,7 +81,9 @@ pub fn File.expected(self) -> Expected {
       has_later_row = @parts[at..].any(later => not @write(later).is_empty())
       if @columns.names.size == 1 and has_later_row { expected.refuse(line, `write ""`) }
     } else if part is :row(cells) {
-      expected.add_row(line, @columns.names, cells.map(cell => cell.content))
+      expected.add_row(line, @columns.names, cells[..@columns.names.size].map(cell => cell.content))
+    } else {
+      expected.refuse(line, "repeats the heading")
     }
 
     line += 1
@@ -90,6 +97,10 @@ fn Expected.refuse(edit self, line: Int, advice: Str) {
 }
 
 fn Expected.add_row(edit self, line: Int, names: [Str], contents: [Content]) {
+  if contents.size >= 2 and contents.all(content => content == :nothing) {
+    return @refuse(line, "remove it, or name it in a `case` column")
+  }
+
   zone = value_of("zone", names, contents)
   depot = value_of("depot", names, contents)
   name = value_of("case", names, contents)

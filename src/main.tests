@@ -344,14 +344,20 @@ fn draw_file(edit rng: random.Rng, rules: mixed_rules.Rules) -> DrawnFile {
     drawn = rules.draw_case(edit rng)
     given = List.filled_by(drawn.size, at => if columns.has(at) { drawn[at] } else { none })
     rows.push(csv_line(columns.map(column => given[column]?.in_case else "")))
+    if given.all(value => value is none) {
+      expected.stderr += "decide: -:{index + 2}: {empty_cells}\n"
+      continue
+    }
+
     predicted = mixed_model.predict(rules, given, "Case (line {index + 2})", order)
     expected.stdout += "{predicted.report}\n"
     if not predicted.is_decided { failed += 1 }
     predictions.push(predicted)
   }
 
-  expected.stderr = "{count - failed} decided, {failed} failed, 0 unreadable\n"
-  expected.exit_code = if failed > 0 { 1 } else { 0 }
+  unreadable = count - predictions.size
+  expected.stderr += "{predictions.size - failed} decided, {failed} failed, {unreadable} unreadable\n"
+  expected.exit_code = if unreadable > 0 { 2 } else if failed > 0 { 1 } else { 0 }
   DrawnFile { heading, rows, predictions, expected }
 }
 
@@ -376,6 +382,11 @@ fn checked_totals(seed: u64, has_formulas: Bool) -> List<Text> {
     if output.sort != :number or output.form == :list {
       expect (result.exit_code, result.stdout) == (2, "")
       expect result.stderr.starts_with("decide: can't total `{output.name}`")
+      continue
+    }
+
+    if file.expected.exit_code == 2 {
+      expect result == file.expected
       continue
     }
 

@@ -13,11 +13,12 @@ fn as_csv(book: Rulebook, typed: [u8]) -> Facts? {
   case.facts
 }
 
-test "any bytes mean the same in an argument as in a CSV file" (raw: List<u8>, text: Text) {
+test "any bytes mean the same in an argument as in a readable row" (raw: List<u8>, text: Text) {
   book = rulebook.load(one_text)
 
   // The last is valid text that looks like the escape for a byte that isn't.
-  for typed in [raw, copy text.bytes, concat([text, "\u{10fefc}"])] {
-    expect as_argument(book, typed) == as_csv(book, typed)
+  for typed in [concat(["city", text]), raw, copy text.bytes, concat([text, "\u{10fefc}"])] {
+    is_heading = unicode.trim(typed.utf8_lossy()) == "city"
+    expect as_csv(book, typed) == if is_heading { none } else { as_argument(book, typed) }
   }
 }

@@ -3,6 +3,8 @@
 import csv
 import unicode
 
+const byte_order_mark = "\u{feff}"
+
 // `names` is the heading, which an empty file lacks. `rest` is still to be read, and begins at
 // `line`.
 pub type Sheet { pub readonly names: List<Text>, rest: Str, line: Int = 1 }
@@ -13,7 +15,7 @@ pub data Record { line: Int, written: Str }
 pub fn Sheet.new(text: Str) -> Sheet {
   var heading = csv.named_reader(text, ',')
   heading.rename_columns(name => unicode.trim(name))
-  rest = without_last_line_endings(text.trim_prefix("\u{feff}"))
+  rest = without_last_line_endings(text.trim_prefix(byte_order_mark))
   var sheet = Sheet { names: heading.names, rest }
 
   // The heading is the first line that isn't empty.
@@ -56,6 +58,8 @@ fn Sheet.take_record(edit self) -> Record? {
 // Why a row can't be taken for a case, whatever the rules are.
 pub table Slip | message: Str {
   empty_line   | `this line is empty, so write "" for an empty value, or else remove the line`
+  heading      | "this row repeats the heading, so remove it"
+  empty_cells  | "every cell of this row is empty, so remove it, or name it in a `case` column"
 }
 
 // Returns a cell for each column. Fails with a Slip, or with csv.ParseError for broken CSV.
@@ -63,12 +67,32 @@ pub fn Sheet.cells_of(self, record: Record) -> List<Text> {
   claim if succeeds { result.size == @names.size }
 
   if record.written.is_empty() { fail Slip.empty_line }
+  if @is_marked_heading(record) { fail Slip.heading }
   cells = record.parse()
+  if @is_heading(cells) { fail Slip.heading }
+  if cells.size >= 2 and cells.all(cell => unicode.trim(cell).is_empty()) { fail Slip.empty_cells }
   if cells.size != @names.size {
     fail csv.ParseError { line: record.line, kind: :wrong_cell_count }
   }
 
   cells
+}
+
+fn Sheet.is_heading(self, cells: [Text]) -> Bool {
+  if cells.size != @names.size { return false }
+  for at, name in @names {
+    if unicode.trim(cells[at]) != name { return false }
+  }
+
+  true
+}
+
+// A second export brings its own byte order mark. It has to come off before the row is parsed,
+// since a quote after it would be broken CSV.
+fn Sheet.is_marked_heading(self, record: Record) -> Bool {
+  written = record.written.strip_prefix(byte_order_mark) else return false
+  cells = Record { ..record, written }.parse() catch _ { return false }
+  @is_heading(cells)
 }
 
 fn Record.parse(self) -> List<Text> {

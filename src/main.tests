@@ -1034,3 +1034,31 @@ test "a row that's only like the heading is a case" with scenarios {
   row = each("case,home", "a,zone", "zone,case", "Case,zone", "case,\u{feff}zone")
   expect run_total(zones, "fee", "case,zone\n{row}\n").stderr == complaints([], decided: 1)
 }
+
+const line_break = "this row has a line break inside a cell, so look for a stray quote"
+
+test "two stray quotes make one unreadable row, and so does a break at a cell's edge"
+    with scenarios {
+  file = "case,zone\nbox,home\n\",home\nlamp,home\n\",home\nvase,\"home\n\"\nbook,home\n"
+  expect run_total(zones, "fee", file) == CommandResult {
+    exit_code: 2,
+    stdout: home_report("box") + home_report("book"),
+    stderr: complaints([(3, line_break), (6, line_break)], decided: 2),
+  }
+}
+
+test "a row with a line break is reported for that, whatever else is wrong with it" with scenarios {
+  row = each("\",home\nlamp,\"", "\"\n\",", "\"case\n\",zone", "\u{feff}case,\"zone\n\"")
+  expect run_total(zones, "fee", "case,zone\n{row}\nbook,home\n") == CommandResult {
+    exit_code: 2,
+    stdout: home_report("book"),
+    stderr: complaints([(2, line_break)], decided: 1),
+  }
+}
+
+test "every kind of line break is unreadable in a cell, but not in an argument" with scenarios {
+  value = "a{each("\n", "\r\n", "\r", "\u{b}", "\u{c}", "\u{85}", "\u{2028}", "\u{2029}")}b"
+  expect run_total(zones, "fee", "zone\n\"{value}\"\n")
+    == CommandResult { exit_code: 2, stderr: complaints([(2, line_break)], decided: 0) }
+  expect run_rules(zones, "'zone={value}'").exit_code == 0
+}

@@ -23,6 +23,8 @@ pub table Content | value: Str {
   nothing         | ""
   home            | "home"
   away            | "away"
+  broken_at_edge  | "home\n"
+  several_lines   | ",home\r\n\nzone\nlamp,"
 }
 
 pub data Style { is_quoted: Bool, is_padded: Bool }
@@ -44,7 +46,7 @@ pub data File {
 
 fn Style.write(self, value: Str) -> Text {
   padded = if @is_padded { " {value}\u{a0}" } else { Text(value) }
-  if @is_quoted { "\"{padded}\"" } else { padded }
+  if @is_quoted or value.has('\n') { "\"{padded}\"" } else { padded }
 }
 
 fn File.write(self, part: Part) -> Text {
@@ -86,7 +88,7 @@ pub fn File.expected(self) -> Expected {
       expected.refuse(line, "repeats the heading")
     }
 
-    line += 1
+    line += 1 + @write(part).count("\n")
   }
 
   expected
@@ -97,6 +99,10 @@ fn Expected.refuse(edit self, line: Int, advice: Str) {
 }
 
 fn Expected.add_row(edit self, line: Int, names: [Str], contents: [Content]) {
+  if contents.any(content => content.value.has('\n')) {
+    return @refuse(line, "look for a stray quote")
+  }
+
   if contents.size >= 2 and contents.all(content => content == :nothing) {
     return @refuse(line, "remove it, or name it in a `case` column")
   }

@@ -1062,3 +1062,17 @@ test "every kind of line break is unreadable in a cell, but not in an argument" 
     == CommandResult { exit_code: 2, stderr: complaints([(2, line_break)], decided: 0) }
   expect run_rules(zones, "'zone={value}'").exit_code == 0
 }
+
+test "wherever its quotes are, a file that gets a total had a case on each line" with scenarios {
+  (heading, choices) = each(
+    ("zone", ["home", "", `"`, `""`, `"home`, `home"`]),
+    ("case,zone", ["a,home", `",home`, `a,"`, `"a",""`, `"a,home`, `a",home`]),
+  )
+  lines = [choices[each(0..6)], choices[each(0..6)], choices[each(0..6)], choices[0]]
+  result = run_total(zones, "fee", "{heading}\n{lines.join("\n")}\n")
+  if result.stdout.contains("Total") {
+    expect result.stderr == complaints([], decided: lines.size)
+  } else {
+    expect result.exit_code == 2
+  }
+}

@@ -64,8 +64,9 @@ None.
 - A CSV file needs no column for an optional input, which is then blank in every case.
 - A line of spaces in a CSV file is a row with one empty cell. So it's a case in a file of one
   column, and ends the run in any other.
-- Broken CSV, such as a row of the wrong length, ends the run there. But a row of empty cells is
-  just unreadable, whatever its length.
+- Broken CSV, such as a row of the wrong length, ends the run there. But a row of empty cells, or
+  one with a line break in a cell, is just unreadable, whatever its length.
+- A line break in a CSV cell is LF, CR, VT, FF, U+0085, U+2028 or U+2029, as it is in the rules.
 - A run that gets to the end of its file prints a count of the cases on standard error.
 - A total that lacks a case's amount says so, even if the other amounts add up to too many digits.
 - The name after `--total` is checked after the rules, and before the file of cases is opened.

@@ -59,7 +59,7 @@ fn statement_in(content: Str) -> Str {
   unicode.trim(without_comment(content))
 }
 
-fn is_line_break(c: Char) -> Bool { c is '\n'..='\r' | '\u{85}' | '\u{2028}' | '\u{2029}' }
+pub fn is_line_break(c: Char) -> Bool { c is '\n'..='\r' | '\u{85}' | '\u{2028}' | '\u{2029}' }
 
 // A comment begins at a # that starts a word and isn't in quotes.
 fn without_comment(content: Str) -> Str {

@@ -2,6 +2,7 @@
 // a whole file it passes over empty lines without a word.
 import csv
 import unicode
+import ./drafts { is_line_break }
 
 const byte_order_mark = "\u{feff}"
 
@@ -60,6 +61,7 @@ pub table Slip | message: Str {
   empty_line   | `this line is empty, so write "" for an empty value, or else remove the line`
   heading      | "this row repeats the heading, so remove it"
   empty_cells  | "every cell of this row is empty, so remove it, or name it in a `case` column"
+  line_break   | "this row has a line break inside a cell, so look for a stray quote"
 }
 
 // Returns a cell for each column. Fails with a Slip, or with csv.ParseError for broken CSV.
@@ -67,8 +69,8 @@ pub fn Sheet.cells_of(self, record: Record) -> List<Text> {
   claim if succeeds { result.size == @names.size }
 
   if record.written.is_empty() { fail Slip.empty_line }
-  if @is_marked_heading(record) { fail Slip.heading }
-  cells = record.parse()
+  cells = @marked_heading(record) else record.parse()
+  if cells.any(cell => cell.chars.any(is_line_break)) { fail Slip.line_break }
   if @is_heading(cells) { fail Slip.heading }
   if cells.size >= 2 and cells.all(cell => unicode.trim(cell).is_empty()) { fail Slip.empty_cells }
   if cells.size != @names.size {
@@ -87,12 +89,12 @@ fn Sheet.is_heading(self, cells: [Text]) -> Bool {
   true
 }
 
-// A second export brings its own byte order mark. It has to come off before the row is parsed,
-// since a quote after it would be broken CSV.
-fn Sheet.is_marked_heading(self, record: Record) -> Bool {
-  written = record.written.strip_prefix(byte_order_mark) else return false
-  cells = Record { ..record, written }.parse() catch _ { return false }
-  @is_heading(cells)
+// Returns the row's cells if it's the heading after a byte order mark, as a second export begins.
+// The mark has to come off before the row is parsed, since a quote after it would be broken CSV.
+fn Sheet.marked_heading(self, record: Record) -> List<Text>? {
+  written = try record.written.strip_prefix(byte_order_mark)
+  cells = Record { ..record, written }.parse() catch _ { return none }
+  if @is_heading(cells) { cells } else { none }
 }
 
 fn Record.parse(self) -> List<Text> {

@@ -1076,3 +1076,30 @@ test "wherever its quotes are, a file that gets a total had a case on each line"
     expect result.exit_code == 2
   }
 }
+
+test "an input or an output can't be named by a number" with scenarios {
+  reason = "can't be a name, since a formula would read it as a number"
+  budget = """
+    # Twice the budget.
+    input 2027: number
+
+    table plan: first
+    || limit: number |
+    || = 2027 * 2 |
+    """
+  overtime = "input pay: number\n\ntable overtime: first\n|| 1.5: number |\n|| = pay * 3 / 2 |\n"
+  expect run_rules(budget, each("2027=5", "")) == refused("a.rules:2: `2027` {reason}")
+  expect run_rules(overtime, "pay=20") == refused("a.rules:4: `1.5` {reason}")
+}
+
+test "a name may still have digits, and a table's may be a number" with scenarios {
+  name = each("plan", "2027")
+  rules = "input 401k: number\n\ntable {name}: first\n|| y2027: number |\n|| = 401k * 2 + 2027 |\n"
+  expected = """
+    Case: 401k = 5
+      {name} (first): y2027 = 2037
+        decides    row 1, line 5: always => y2027 = 401k * 2 + 2027 = 2037
+
+    """
+  expect run_rules(rules, "401k=5") == CommandResult { stdout: expected }
+}

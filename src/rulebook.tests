@@ -195,3 +195,37 @@ test "a sum's plain numbers are still checked if it has formulas too" {
   expect refusal(rules + "|| 1 |") == "2: x could add up to more than 18 digits"
   expect refusal(rules + "|| = 1 |") == "accepted"
 }
+
+// Every word of up to four of these characters, and some at the limit of a number's digits.
+fn number_like_words() -> List<Text> {
+  var words = List<Text>(), longest: List<Text> = [""]
+  for _ in 0..4 {
+    longest = longest.flat_map(word => ["0", "7", ".", "-", "/", "e", "٣"].map(c => word + c))
+    words.extend(longest)
+  }
+
+  for digits in ["7".repeat(18), "7".repeat(19)] { words.extend([digits, "0.{digits}"]) }
+  words
+}
+
+test "a formula gets the value of any name that can be declared, and needs it" {
+  is_input = each(true, false)
+  for name in number_like_words() {
+    declaration = if is_input {
+      "input {name}: number"
+    } else {
+      "input given: number\ntable source: first\n|| {name}: number |\n|| = given |"
+    }
+
+    rules = "{declaration}\ntable twice: first\n|| double: number |\n|| = {name} * 2 |"
+    book = load(rules) catch e {
+      expect name.starts_with("-") or name.contains("..") or numbers.Number.parse(name) is not none
+      expect e.line == if is_input { 1 } else { 3 }
+      continue
+    }
+
+    facts = Map.of_pairs([(book.inputs.keys()[0], number("5"))])
+    expect (name, book.run(facts).facts.get("double")) == (name, some(number("10")))
+    expect book.run(Map()).facts.get("double") is none
+  }
+}

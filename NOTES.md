@@ -55,6 +55,8 @@ None.
   and the next. Any other test that every value passes is accepted, such as `< 5, [5..10], > 10` or
   a list of every choice. So is `> 9999-12-31`, which none can.
 - A name, or a text without quotes, has the letters, marks and digits of any script, and `_ - . /`.
+- A table's name may be a number. Digits that are too many for a number, over 18 on a side of the
+  point, are a name, in a declaration as in a formula.
 - A line of the rules ends with LF or CR LF. Any other line break inside one, such as a lone CR, is
   refused, even in a comment or in quotes.
 - The rules, a file of cases and a case's arguments are refused unless they're UTF-8.

@@ -4,6 +4,7 @@ import scan { Scanner }
 import unicode
 import ./cells { eat_keyword, expect_end, mistake }
 import ./combining { Combination }
+import ./numbers { Number }
 import ./policies { Policy }
 import ./values { Field, Kind }
 
@@ -138,7 +139,7 @@ fn cell_counts(tests: Int, outputs: Int) -> Text {
 
 // Reads `coupon: optional text`.
 fn read_input(edit scanner: Scanner) -> Field {
-  name = read_label(edit scanner)
+  name = read_field_label(edit scanner)
   is_optional = eat_keyword(edit scanner, "optional")
   Field { name, kind: read_kind(edit scanner), shape: if is_optional { :optional } else { :plain } }
 }
@@ -146,7 +147,7 @@ fn read_input(edit scanner: Scanner) -> Field {
 // Reads `fee: number`, or in a table that combines its rows, `fee: sum of number`.
 fn parse_output(cell: Str, policy: Policy) -> OutputColumn {
   var scanner = scan.new(cell)
-  name = read_label(edit scanner)
+  name = read_field_label(edit scanner)
   combination = read_combination(edit scanner)
   kind = read_kind(edit scanner)
   expect_end(edit scanner)
@@ -188,6 +189,16 @@ fn read_label(edit scanner: Scanner) -> Text {
   }
 
   if not scanner.eat_token(":") { fail cells.unexpected(scanner, "`:` after {name}") }
+  name
+}
+
+// The same for an input or an output, which a formula has to be able to name.
+fn read_field_label(edit scanner: Scanner) -> Text {
+  name = read_label(edit scanner)
+  if Number.parse(name) is not none {
+    fail mistake("`{name}` can't be a name, since a formula would read it as a number")
+  }
+
   name
 }
 

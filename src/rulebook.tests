@@ -185,9 +185,10 @@ test "a name in a formula links tables, and can't make a circle" {
     == "1: a table can't feed itself, but a needs a"
 }
 
-test "a word that reads as a number is that number, even if it's also a name" {
-  book = load("input 5: number\ntable t: first\n|| x: number |\n|| = 5 |")
-  expect book.run(Map.of_pairs([("5", number("7"))])).facts.get("x") == number("5")
+test "a word that reads as a number is that number, so it can't also be a name" {
+  rules = "table t: first\n|| x: number |\n|| = 5 |"
+  expect load(rules).run(Map()).facts.get("x") == number("5")
+  expect refusal("input 5: number\n{rules}").starts_with("1: `5` can't be a name")
 }
 
 test "a sum's plain numbers are still checked if it has formulas too" {

@@ -1103,3 +1103,12 @@ test "a name may still have digits, and a table's may be a number" with scenario
     """
   expect run_rules(rules, "401k=5") == CommandResult { stdout: expected }
 }
+
+test "the help says once that `-` is standard input, and nothing of standard output"
+    with scenarios {
+  result = run_rules(zones, each("--help", "-h"))
+  expect (result.exit_code, result.stderr) == (0, "")
+  expect result.stdout.lines()
+    .has("  --cases FILE  a CSV file with a case in each row, or - for standard input")
+  expect result.stdout.count("standard") == 1
+}

@@ -88,8 +88,20 @@ fn complain(message: Str) {
   io.print_error("decide: {printf.replace_control_chars(message)}")
 }
 
+// cli adds these words to any FileOrDash, but the cases are only read.
+fn print_help(lines: [LogLine]) {
+  for line in lines {
+    Console.print(line.unquoted().trim_suffix(" (- for standard input or output)"))
+  }
+}
+
 fn main() -> u8 {
-  options = cli.read<Options>("decide", reject_repeats: true) catch e { return cli.report(e) }
+  options = cli.read<Options>("decide", reject_repeats: true, prints_help: false) catch e {
+    if e.reason is not :help { return cli.report(e) }
+    print_help(e.help)
+    return 0
+  }
+
   tally = run_cases(options) catch failure {
     complain(match failure {
       drafts.RulesError(e) => "{options.rules.text()}:{e.line}: {e.message}"

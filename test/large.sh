@@ -1,6 +1,6 @@
 #!/bin/sh
 # Runs large files through the built program, $PROGRAM: many cases, a long table, a long chain, a
-# wide cell, the largest formulas and a long total.
+# wide cell, the largest formulas, a long total and many lines that aren't cases.
 set -eu
 
 expect_equal() {
@@ -97,3 +97,17 @@ awk -v x=$largest 'BEGIN {
 "$PROGRAM" same.rules --cases cases.csv --total y > out 2> err
 expect_equal "the total" "$(tail -n 1 out)" "Total: y = $largest"
 expect_equal "the reports above it" "$(sed '$d' out | cksum)" "$(cksum < plain)"
+
+# 100,000 empty lines and as many headings, two stray quotes 100,000 lines apart, and one case.
+awk 'BEGIN {
+  print "x"
+  for (i = 0; i < 100000; i++) print "\nx"
+  for (i = 0; i <= 100000; i++) print (i % 100000 ? 1 : "\"")
+  print 7
+  for (i = 0; i < 100000; i++) print ""
+}' > cases.csv
+code=0
+"$PROGRAM" same.rules --cases cases.csv --total y > out 2> err || code=$?
+expect_equal "the tally" "$code $(tail -n 1 err)" "2 1 decided, 0 failed, 200001 unreadable"
+expect_equal "the stray quote" "$(grep 'stray quote' err | cut -d: -f3)" 200002
+expect_equal "the case, and no total" "$(grep '^[A-Z]' out)" "Case (line 300003): x = 7"

@@ -1,7 +1,9 @@
 # Notes
 
 ## Open questions
-None.
+- Should the cases after broken CSV still run? Rule 14 accounts for every line, but a single stray
+  quote or a row of the wrong length ends the run, and the ticket doesn't change that. So the lines
+  after it are neither run nor reported. The exit code is 2 and there's no total, so none is wrong.
 
 ## Rules that must always hold
 1. A table that demands a single match never picks between two rows that apply. It fails, and

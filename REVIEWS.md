@@ -1,4 +1,6 @@
 # Reviews
+The owner has settled all eleven questions below. What 1, 7, 9 and 11 describe is now refused, and
+README.md gives the advice for 8 and 10. The rest stay as the program answers them.
 
 ## 2027-01-07, of 15bf9d6
 No bug found.

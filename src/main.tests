@@ -1047,7 +1047,8 @@ test "two stray quotes make one unreadable row, and so does a break at a cell's 
   }
 }
 
-test "a row with a line break is reported for that, whatever else is wrong with it" with scenarios {
+test "a row with a line break is reported for that, even if it's short, empty or the heading"
+    with scenarios {
   row = each("\",home\nlamp,\"", "\"\n\",", "\"case\n\",zone", "\u{feff}case,\"zone\n\"")
   expect run_total(zones, "fee", "case,zone\n{row}\nbook,home\n") == CommandResult {
     exit_code: 2,

@@ -19,34 +19,41 @@ const discounts = """
   | >= 100    | -      || 10              |
   """
 
-fn with_tool(scene: fn()) {
-  files: List<(Str, [u8])> = [
-    ("shipping", shipping),
-    ("parcels", parcels),
-    ("discounts", discounts.bytes),
-    ("broken", "input a: number\ninput b: nummer".bytes),
-  ]
-  scenarios.run(main, autostart: false, files: files, scene)
+// Runs the command on these rules, which are in a.rules. `input` is its standard input, and `file`
+// is in c.csv. `rules_path` is the first argument.
+fn run_rules(
+  rules: [u8],
+  arguments: Str,
+  input: [u8] = [],
+  file: [u8] = [],
+  rules_path: Str = "a.rules",
+) -> CommandResult {
+  var result = CommandResult {}
+  scenarios.run(main, autostart: false, files: [("a.rules", rules), ("c.csv", file)], () => {
+    result = run_command("{rules_path} {arguments}", input: input)
+  })
+
+  result
 }
+
+const total_fee = "--cases c.csv --total fee"
 
 fn refused(message: Str) -> CommandResult {
   CommandResult { exit_code: 2, stderr: "decide: {message}\n" }
 }
 
 test "a case goes through tables that feed one another" with scenarios {
-  with_tool(() => {
-    result = run_command("shipping weight=2 zone=world value=500 fragile=yes")
-    expect result.exit_code == 0
-    expect result.stdout.lines().filter(line => not line.starts_with("    ")) == [
-      "Case: weight = 2, zone = world, value = 500, fragile = true, coupon is blank",
-      "  sizing (single): size = small",
-      "  postage (first): fee = 12.00",
-      "  extras (all): surcharge = 8.50, handling = [padding, insurance]",
-      "  approval (single): approver = export manager",
-      "  weighing (single): freight = 0.00",
-      "  bill (first): total = 20.50",
-    ]
-  })
+  result = run_rules(shipping, "weight=2 zone=world value=500 fragile=yes")
+  expect result.exit_code == 0
+  expect result.stdout.lines().filter(line => not line.starts_with("    ")) == [
+    "Case: weight = 2, zone = world, value = 500, fragile = true, coupon is blank",
+    "  sizing (single): size = small",
+    "  postage (first): fee = 12.00",
+    "  extras (all): surcharge = 8.50, handling = [padding, insurance]",
+    "  approval (single): approver = export manager",
+    "  weighing (single): freight = 0.00",
+    "  bill (first): total = 20.50",
+  ]
 }
 
 test "two matches in a single-match table fail, and both are named" with scenarios {
@@ -58,69 +65,48 @@ test "two matches in a single-match table fail, and both are named" with scenari
         near miss  row 1, line 6: member = true, and the test is false
 
     """
-  with_tool(() => {
-    expect run_command("discounts total=100.00 member=true")
-      == CommandResult { exit_code: 1, stdout: expected }
-  })
+  expect run_rules(discounts, "total=100.00 member=true")
+    == CommandResult { exit_code: 1, stdout: expected }
 }
 
 test "an input that's left out or empty isn't zero or false" with scenarios {
-  with_tool(() => {
-    for (arguments, needed) in [
-      ("total=50", "member"),
-      ("total=50 member=", "member"),
-      ("member=false", "total"),
-      ("member=false 'total= '", "total"),
-    ] {
-      result = run_command("discounts {arguments}")
-      expect result.exit_code == 1
-      expect result.stdout.contains("discount (single): FAILED, needs {needed}\n")
-    }
-  })
+  for (arguments, needed) in [
+    ("total=50", "member"),
+    ("total=50 member=", "member"),
+    ("member=false", "total"),
+    ("member=false 'total= '", "total"),
+  ] {
+    result = run_rules(discounts, arguments)
+    expect result.exit_code == 1
+    expect result.stdout.contains("discount (single): FAILED, needs {needed}\n")
+  }
 }
 
 test "a missing input doesn't matter if no row that could apply tests it" with scenarios {
-  with_tool(() => { expect run_command("discounts total=100.01").exit_code == 0 })
+  expect run_rules(discounts, "total=100.01").exit_code == 0
 }
 
 test "a case can't forge a line of the report" with scenarios {
-  with_tool(() => {
-    expect run_command("shipping 'coupon=a\n\u{1b}b'").stdout
-      .contains("coupon = a\u{fffd}\u{fffd}b\n")
-    expect run_command("discounts 'member=a\n\u{1b}b'")
-      == refused("member has to be true or false, but got `a\u{fffd}\u{fffd}b`")
-  })
+  expect run_rules(shipping, "'coupon=a\n\u{1b}b'").stdout.contains("coupon = a\u{fffd}\u{fffd}b\n")
+  expect run_rules(discounts, "'member=a\n\u{1b}b'")
+    == refused("member has to be true or false, but got `a\u{fffd}\u{fffd}b`")
 }
 
 test "a text may have an equals sign or a quote in it" with scenarios {
-  with_tool(() => {
-    expect run_command(`shipping 'coupon=a="b"'`).stdout.lines()[0].ends_with(`coupon = "a=""b"""`)
-  })
+  expect run_rules(shipping, `'coupon=a="b"'`).stdout.lines()[0].ends_with(`coupon = "a=""b"""`)
 }
 
 test "mistakes in the rules or the case exit with 2" with scenarios {
-  with_tool(() => {
-    expect run_command("nowhere") == refused("nowhere: no such file or folder")
-    expect run_command("broken")
-      == refused("broken:2: a type is `number`, `date`, `boolean`, `text` or `one of a, b, c`")
-    expect run_command("discounts total") == refused("expected NAME=VALUE, but got `total`")
-    expect run_command("discounts total=1 total=2") == refused("total is given twice")
-    expect run_command("discounts percent=1")
-      == refused("`percent` isn't an input. The rules have total, member")
-    expect run_command("discounts member=0")
-      == refused("member has to be true or false, but got `0`")
-    expect run_command("").exit_code == 2
-  })
-}
-
-// Runs these rules, which are in a file named a.rules.
-fn run_rules(rules: Str, arguments: Str, input: Str = "") -> CommandResult {
-  var result = CommandResult {}
-  scenarios.run(main, autostart: false, files: [("a.rules", rules.bytes)], () => {
-    result = run_command("a.rules {arguments}", input: input)
-  })
-
-  result
+  expect run_rules(discounts, "", rules_path: "nowhere")
+    == refused("nowhere: no such file or folder")
+  expect run_rules("input a: number\ninput b: nummer", "")
+    == refused("a.rules:2: a type is `number`, `date`, `boolean`, `text` or `one of a, b, c`")
+  expect run_rules(discounts, "total") == refused("expected NAME=VALUE, but got `total`")
+  expect run_rules(discounts, "total=1 total=2") == refused("total is given twice")
+  expect run_rules(discounts, "percent=1")
+    == refused("`percent` isn't an input. The rules have total, member")
+  expect run_rules(discounts, "member=0") == refused("member has to be true or false, but got `0`")
+  expect run_rules(discounts, "", rules_path: "").exit_code == 2
 }
 
 test "a band that's written with a comma is refused" with scenarios {
@@ -224,96 +210,82 @@ fn outcomes(result: CommandResult) -> List<Text> {
 }
 
 test "each row of a CSV file is a case, and nothing carries over between them" with scenarios {
-  with_tool(() => {
-    input = "\u{feff}member, total ,case\r\nTRUE, 50 ,\"Ann, B\"\r\n,50,\r\n"
-    result = run_command("discounts --cases -", input: input)
-    expect outcomes(result) == [
-      "Case (Ann, B): total = 50, member = true",
-      "  discount (single): percent = 5",
-      "Case (line 3): total = 50, member is missing",
-      "  discount (single): FAILED, needs member",
-    ]
-    expect (result.exit_code, result.stderr) == (1, "1 decided, 1 failed, 0 unreadable\n")
-  })
+  input = "\u{feff}member, total ,case\r\nTRUE, 50 ,\"Ann, B\"\r\n,50,\r\n"
+  result = run_rules(discounts, "--cases -", input: input)
+  expect outcomes(result) == [
+    "Case (Ann, B): total = 50, member = true",
+    "  discount (single): percent = 5",
+    "Case (line 3): total = 50, member is missing",
+    "  discount (single): FAILED, needs member",
+  ]
+  expect (result.exit_code, result.stderr) == (1, "1 decided, 1 failed, 0 unreadable\n")
 }
 
 test "an empty CSV line isn't a case, but a pair of quotes or a line of spaces is" with scenarios {
-  with_tool(() => {
-    result = run_command("discounts --cases -", input: "total\n\n\"\"\n  \n")
-    expect outcomes(result).filter(line => line.starts_with("Case")) == [
-      "Case (line 3): total is missing, member is missing",
-      "Case (line 4): total is missing, member is missing",
-    ]
-  })
+  result = run_rules(discounts, "--cases -", input: "total\n\n\"\"\n  \n")
+  expect outcomes(result).filter(line => line.starts_with("Case")) == [
+    "Case (line 3): total is missing, member is missing",
+    "Case (line 4): total is missing, member is missing",
+  ]
 }
 
 test "the example's cases" with scenarios {
-  with_tool(() => {
-    result = run_command("shipping --cases parcels")
-    expect outcomes(result).filter(line => line.starts_with("  postage")) == [
-      "  postage (first): fee = 0.00",
-      "  postage (first): fee = 35.00",
-      "  postage (first): fee = 35.00",
-      "  postage (first): FAILED, needs size",
-    ]
-    expect outcomes(result).filter(line => line.starts_with("  bill")) == [
-      "  bill (first): total = 0.00",
-      "  bill (first): total = 43.68",
-      "  bill (first): FAILED, needs surcharge",
-      "  bill (first): FAILED, needs fee",
-    ]
-    expect (result.exit_code, result.stderr) == (1, "2 decided, 2 failed, 0 unreadable\n")
-  })
+  result = run_rules(shipping, "--cases c.csv", file: parcels)
+  expect outcomes(result).filter(line => line.starts_with("  postage")) == [
+    "  postage (first): fee = 0.00",
+    "  postage (first): fee = 35.00",
+    "  postage (first): fee = 35.00",
+    "  postage (first): FAILED, needs size",
+  ]
+  expect outcomes(result).filter(line => line.starts_with("  bill")) == [
+    "  bill (first): total = 0.00",
+    "  bill (first): total = 43.68",
+    "  bill (first): FAILED, needs surcharge",
+    "  bill (first): FAILED, needs fee",
+  ]
+  expect (result.exit_code, result.stderr) == (1, "2 decided, 2 failed, 0 unreadable\n")
 }
 
 test "a case with a wrong value is reported, and the others run" with scenarios {
-  with_tool(() => {
-    result = run_command("discounts --cases -", input: "total,member\n1,maybe\n200,\n")
-    expect outcomes(result)
-      == ["Case (line 3): total = 200, member is missing", "  discount (single): percent = 10"]
-    expect result.exit_code == 2
-    expect result.stderr.lines() == [
-      "decide: -:2: member has to be true or false, but got `maybe`",
-      "1 decided, 0 failed, 1 unreadable",
-    ]
-  })
+  result = run_rules(discounts, "--cases -", input: "total,member\n1,maybe\n200,\n")
+  expect outcomes(result)
+    == ["Case (line 3): total = 200, member is missing", "  discount (single): percent = 10"]
+  expect result.exit_code == 2
+  expect result.stderr.lines() == [
+    "decide: -:2: member has to be true or false, but got `maybe`",
+    "1 decided, 0 failed, 1 unreadable",
+  ]
 }
 
 test "a wrong value gives exit code 2, even if another case failed" with scenarios {
-  with_tool(() => {
-    result = run_command("discounts --cases -", input: "case,total\n a ,1\nb,x\n")
-    expect outcomes(result)
-      == ["Case (a): total = 1, member is missing", "  discount (single): FAILED, needs member"]
-    expect result.exit_code == 2
-  })
+  result = run_rules(discounts, "--cases -", input: "case,total\n a ,1\nb,x\n")
+  expect outcomes(result)
+    == ["Case (a): total = 1, member is missing", "  discount (single): FAILED, needs member"]
+  expect result.exit_code == 2
 }
 
 test "a file of cases that can't be understood is refused" with scenarios {
-  with_tool(() => {
-    command = "discounts --cases -"
-    expect run_command(command, input: "") == refused("the file of cases is empty")
-    expect run_command(command, input: [0xff]) == refused("-: it isn't UTF-8 text")
-    expect run_command(command, input: "total,membr\n1,yes\n")
-      == refused("`membr` isn't an input. The rules have total, member")
-    expect run_command(command, input: "total,percent\n1,5\n")
-      == refused("`percent` isn't an input. The rules have total, member")
-    expect run_command(command, input: "total, total\n1,2\n").exit_code == 2
-    expect run_command("discounts total=1 --cases -").stderr.contains("but not both")
+  arguments = "--cases -"
+  expect run_rules(discounts, arguments, input: "") == refused("the file of cases is empty")
+  expect run_rules(discounts, arguments, input: [0xff]) == refused("-: it isn't UTF-8 text")
+  expect run_rules(discounts, arguments, input: "total,membr\n1,yes\n")
+    == refused("`membr` isn't an input. The rules have total, member")
+  expect run_rules(discounts, arguments, input: "total,percent\n1,5\n")
+    == refused("`percent` isn't an input. The rules have total, member")
+  expect run_rules(discounts, arguments, input: "total, total\n1,2\n").exit_code == 2
+  expect run_rules(discounts, "total=1 --cases -").stderr.contains("but not both")
 
-    // An unquoted 1,000 shifts the cells. The cases above it have been printed.
-    result = run_command(command, input: "total,member\n5,no\n1,000,no\n")
-    expect (result.exit_code, outcomes(result).size) == (2, 2)
-    expect result.stderr
-      == "decide: line 3 of the cases: a row has a different number of cells than the header\n"
-  })
+  // An unquoted 1,000 shifts the cells. The cases above it have been printed.
+  result = run_rules(discounts, arguments, input: "total,member\n5,no\n1,000,no\n")
+  expect (result.exit_code, outcomes(result).size) == (2, 2)
+  expect result.stderr
+    == "decide: line 3 of the cases: a row has a different number of cells than the header\n"
 }
 
 test "a second file of cases is refused, and doesn't take the place of the first" with scenarios {
-  with_tool(() => {
-    input = "weight,zone,value,fragile\n2,home,15,no\n"
-    expect run_command("shipping --cases parcels --cases -", input: input)
-      == refused("--cases was given twice (see --help)")
-  })
+  input = "weight,zone,value,fragile\n2,home,15,no\n"
+  expect run_rules(shipping, "--cases c.csv --cases -", input: input, file: parcels)
+    == refused("--cases was given twice (see --help)")
 }
 
 fn csv_line(cells: [Text]) -> Text {
@@ -714,17 +686,6 @@ const ledger = """
   || = amount |
   """
 
-// Totals an output over these cases, which are in a file named c.csv.
-fn run_total(rules: Str, name: Str, file: Str) -> CommandResult {
-  var result = CommandResult {}
-  files: List<(Str, [u8])> = [("a.rules", rules.bytes), ("c.csv", file.bytes)]
-  scenarios.run(main, autostart: false, files: files, () => {
-    result = run_command("a.rules --cases c.csv --total {name}")
-  })
-
-  result
-}
-
 test "a total comes after the last report" with scenarios {
   expected = """
     Case (letter): weight = 0.2
@@ -745,7 +706,7 @@ test "a total comes after the last report" with scenarios {
     Total: fee = 17.875
 
     """
-  expect run_total(postage, "fee", "case,weight\nletter,0.2\nbook,2\nlamp,10.5\n")
+  expect run_rules(postage, total_fee, file: "case,weight\nletter,0.2\nbook,2\nlamp,10.5\n")
     == CommandResult { stdout: expected, stderr: "3 decided, 0 failed, 0 unreadable\n" }
 }
 
@@ -780,17 +741,17 @@ test "a total is given even if some other table fails" with scenarios {
     Total: surcharge = 11.00
 
     """
-  expect run_total(extras, "surcharge", "case,weight,zone\na,1,home\nb,3,world\nc,12,home\n")
-    == CommandResult {
-      exit_code: 1,
-      stdout: expected,
-      stderr: "2 decided, 1 failed, 0 unreadable\n",
-    }
+  file = "case,weight,zone\na,1,home\nb,3,world\nc,12,home\n"
+  expect run_rules(extras, "--cases c.csv --total surcharge", file: file) == CommandResult {
+    exit_code: 1,
+    stdout: expected,
+    stderr: "2 decided, 1 failed, 0 unreadable\n",
+  }
 }
 
 test "a total fails if its own table does, and doesn't count that case as zero" with scenarios {
   (file, count) = each(("a,2\nb,\n", "1 case"), ("a,\nb,2\nc,\n", "2 cases"))
-  result = run_total(postage, "fee", "case,weight\n{file}")
+  result = run_rules(postage, total_fee, file: "case,weight\n{file}")
   expect result.stdout.ends_with("\n\nTotal: FAILED, fee is missing in {count}\n")
   expect result.exit_code == 1
 }
@@ -818,11 +779,12 @@ test "a total may pass 18 digits on its way" with scenarios {
 
 test "a total with too many digits exits with 1, though every case decided" with scenarios {
   amounts = ["999999999999999999.5", "0.5"]
-  expect run_total(ledger, "due", "amount\n{amounts.join("\n")}\n") == CommandResult {
-    exit_code: 1,
-    stdout: "{ledger_reports(amounts)}Total: FAILED, due has too many digits\n",
-    stderr: "2 decided, 0 failed, 0 unreadable\n",
-  }
+  expect run_rules(ledger, "--cases c.csv --total due", file: "amount\n{amounts.join("\n")}\n")
+    == CommandResult {
+      exit_code: 1,
+      stdout: "{ledger_reports(amounts)}Total: FAILED, due has too many digits\n",
+      stderr: "2 decided, 0 failed, 0 unreadable\n",
+    }
 }
 
 test "a run that exits with 2 prints no total" with scenarios {
@@ -839,16 +801,16 @@ test "a run that exits with 2 prints no total" with scenarios {
 
 
     """
-  result = run_total(postage, "fee", "case,weight\nletter,0.2\nbook,two\nlamp,10.5\n")
+  result = run_rules(postage, total_fee, file: "case,weight\nletter,0.2\nbook,two\nlamp,10.5\n")
   expect (result.exit_code, result.stdout) == (2, expected)
   expect result.stderr.starts_with("decide: c.csv:3: weight has to be a number")
   expect result.stderr.ends_with("\n2 decided, 0 failed, 1 unreadable\n")
 
   // Nor does it print a failed one, or one for broken CSV.
   file = each("weight\n\"\"\ntwo\n", "weight\n2\n1,000\n", "weight\n2\n\"3", "")
-  without = run_rules(postage, "--cases -", file)
+  without = run_rules(postage, "--cases -", input: file)
   expect without.exit_code == 2
-  expect run_rules(postage, "--cases - --total fee", file) == without
+  expect run_rules(postage, "--cases - --total fee", input: file) == without
 }
 
 test "what can't be totaled is refused before any case runs" with scenarios {
@@ -858,7 +820,7 @@ test "what can't be totaled is refused before any case runs" with scenarios {
     ("depot", "it isn't a number"),
     ("fee", "no table has that output"),
   )
-  expect run_total(extras, name, "weight,zone\n3,home\n")
+  expect run_rules(extras, "--cases c.csv --total {name}", file: "weight,zone\n3,home\n")
     == refused("can't total `{name}`, since {reason}")
 }
 
@@ -900,7 +862,7 @@ test "each empty line between the rows of one column is unreadable" with scenari
 
 
     """
-  expect run_total(coupons, "fee", "coupon\nFREE\n\n\nX\n") == CommandResult {
+  expect run_rules(coupons, total_fee, file: "coupon\nFREE\n\n\nX\n") == CommandResult {
     exit_code: 2,
     stdout: expected,
     stderr: complaints([(3, empty_line), (4, empty_line)], decided: 2),
@@ -932,14 +894,14 @@ test "empty lines before the heading and after the last row are skipped" with sc
     Total: fee = 15
 
     """
-  expect run_total(coupons, "fee", "\ncoupon\nFREE\n\"\"\n \nX\n\n\n")
+  expect run_rules(coupons, total_fee, file: "\ncoupon\nFREE\n\"\"\n \nX\n\n\n")
     == CommandResult { stdout: expected, stderr: complaints([], decided: 4) }
 }
 
 test "each line of a file is run, reported or skipped as the model says" (file: line_model.File)
     with scenarios {
   expected = file.expected()
-  result = run_total(line_model.rules, "fee", file.text())
+  result = run_rules(line_model.rules, total_fee, file: file.text())
   expect outcomes(result).filter(line => line.starts_with("Case")) == expected.cases
 
   messages = result.stderr.lines()
@@ -968,7 +930,7 @@ test "broken CSV ends the run at its own line, after the empty lines above it" w
     ("\"a\nb\"c", 4, "there's text after a cell's closing quote"),
     ("\u{feff}\"a\"", 3, "an unquoted cell contains a quote"),
   )
-  expect run_total(coupons, "fee", "coupon\n\n{row}\nFREE\n")
+  expect run_rules(coupons, total_fee, file: "coupon\n\n{row}\nFREE\n")
     == refused("c.csv:2: {empty_line}\ndecide: line {line} of the cases: {reason}")
 }
 
@@ -998,12 +960,12 @@ const empty_cells = "every cell of this row is empty, so remove it, or name it i
 
 test "the heading of a second export is unreadable" with scenarios {
   heading = each("case,zone", "\u{feff}case,zone", "\u{feff}\"case\",\"zone\"", " case , zone")
-  expect run_total(zones, "fee", "\u{feff}case,zone\r\na,home\r\n{heading}\r\nb,home\r\n")
-    == CommandResult {
-      exit_code: 2,
-      stdout: home_report("a") + home_report("b"),
-      stderr: complaints([(3, repeated_heading)], decided: 2),
-    }
+  file = "\u{feff}case,zone\r\na,home\r\n{heading}\r\nb,home\r\n"
+  expect run_rules(zones, total_fee, file: file) == CommandResult {
+    exit_code: 2,
+    stdout: home_report("a") + home_report("b"),
+    stderr: complaints([(3, repeated_heading)], decided: 2),
+  }
 }
 
 test "a row of empty cells is unreadable, unless it's named" with scenarios {
@@ -1015,7 +977,7 @@ test "a row of empty cells is unreadable, unless it's named" with scenarios {
 
 
     """
-  expect run_total(zones, "fee", "case,zone\na,home\n\nb,\n,\n , \n") == CommandResult {
+  expect run_rules(zones, total_fee, file: "case,zone\na,home\n\nb,\n,\n , \n") == CommandResult {
     exit_code: 2,
     stdout: home_report("a") + blank_report,
     stderr: complaints([(5, empty_cells), (6, empty_cells)], decided: 2),
@@ -1023,7 +985,7 @@ test "a row of empty cells is unreadable, unless it's named" with scenarios {
 }
 
 test "a line of bare commas is unreadable, however many it has" with scenarios {
-  expect run_total(zones, "fee", "zone\n{each(",", ",,,")}\nhome\n") == CommandResult {
+  expect run_rules(zones, total_fee, file: "zone\n{each(",", ",,,")}\nhome\n") == CommandResult {
     exit_code: 2,
     stdout: home_report("line 3"),
     stderr: complaints([(2, empty_cells)], decided: 1),
@@ -1032,7 +994,8 @@ test "a line of bare commas is unreadable, however many it has" with scenarios {
 
 test "a row that's only like the heading is a case" with scenarios {
   row = each("case,home", "a,zone", "zone,case", "Case,zone", "case,\u{feff}zone")
-  expect run_total(zones, "fee", "case,zone\n{row}\n").stderr == complaints([], decided: 1)
+  expect run_rules(zones, total_fee, file: "case,zone\n{row}\n").stderr
+    == complaints([], decided: 1)
 }
 
 const line_break = "this row has a line break inside a cell, so look for a stray quote"
@@ -1040,7 +1003,7 @@ const line_break = "this row has a line break inside a cell, so look for a stray
 test "two stray quotes make one unreadable row, and so does a break at a cell's edge"
     with scenarios {
   file = "case,zone\nbox,home\n\",home\nlamp,home\n\",home\nvase,\"home\n\"\nbook,home\n"
-  expect run_total(zones, "fee", file) == CommandResult {
+  expect run_rules(zones, total_fee, file: file) == CommandResult {
     exit_code: 2,
     stdout: home_report("box") + home_report("book"),
     stderr: complaints([(3, line_break), (6, line_break)], decided: 2),
@@ -1050,7 +1013,7 @@ test "two stray quotes make one unreadable row, and so does a break at a cell's 
 test "a row with a line break is reported for that, even if it's short, empty or the heading"
     with scenarios {
   row = each("\",home\nlamp,\"", "\"\n\",", "\"case\n\",zone", "\u{feff}case,\"zone\n\"")
-  expect run_total(zones, "fee", "case,zone\n{row}\nbook,home\n") == CommandResult {
+  expect run_rules(zones, total_fee, file: "case,zone\n{row}\nbook,home\n") == CommandResult {
     exit_code: 2,
     stdout: home_report("book"),
     stderr: complaints([(2, line_break)], decided: 1),
@@ -1059,7 +1022,7 @@ test "a row with a line break is reported for that, even if it's short, empty or
 
 test "every kind of line break is unreadable in a cell, but not in an argument" with scenarios {
   value = "a{each("\n", "\r\n", "\r", "\u{b}", "\u{c}", "\u{85}", "\u{2028}", "\u{2029}")}b"
-  expect run_total(zones, "fee", "zone\n\"{value}\"\n")
+  expect run_rules(zones, total_fee, file: "zone\n\"{value}\"\n")
     == CommandResult { exit_code: 2, stderr: complaints([(2, line_break)], decided: 0) }
   expect run_rules(zones, "'zone={value}'").exit_code == 0
 }
@@ -1070,7 +1033,7 @@ test "wherever its quotes are, a file that gets a total had a case on each line"
     ("case,zone", ["a,home", `",home`, `a,"`, `"a",""`, `"a,home`, `a",home`]),
   )
   lines = [choices[each(0..6)], choices[each(0..6)], choices[each(0..6)], choices[0]]
-  result = run_total(zones, "fee", "{heading}\n{lines.join("\n")}\n")
+  result = run_rules(zones, total_fee, file: "{heading}\n{lines.join("\n")}\n")
   if result.stdout.contains("Total") {
     expect result.stderr == complaints([], decided: lines.size)
   } else {

@@ -1,11 +1,10 @@
 // These tests run the real main on a simulated machine.
 import server/scenarios { CommandResult, run_command }
-import ./line_model
 
 const shipping: [u8] = embed "../examples/shipping.rules"
 const parcels: [u8] = embed "../examples/parcels.csv"
 
-const discounts = """
+pub const discounts = """
   input total: number
   input member: boolean
 
@@ -33,9 +32,16 @@ pub fn run_rules(
   result
 }
 
-const total_fee = "--cases c.csv --total fee"
+pub const total_fee = "--cases c.csv --total fee"
 
-fn refused(message: Str) -> CommandResult {
+// The lines that give each case and each table's outcome.
+pub fn outcomes(result: CommandResult) -> List<Text> {
+  result.stdout.lines()
+    .filter(line => line.size > 0 and not line.starts_with("    "))
+    .map(line => Text(line))
+}
+
+pub fn refused(message: Str) -> CommandResult {
   CommandResult { exit_code: 2, stderr: "decide: {message}\n" }
 }
 
@@ -199,33 +205,6 @@ test "dashes and `Blank` are text in quotes, and a case gives them without" with
   expect run_rules(rules, "zone=-- coupon=Blank") == CommandResult { stdout: expected }
 }
 
-// The lines that give each case and each table's outcome.
-fn outcomes(result: CommandResult) -> List<Text> {
-  result.stdout.lines()
-    .filter(line => line.size > 0 and not line.starts_with("    "))
-    .map(line => Text(line))
-}
-
-test "each row of a CSV file is a case, and nothing carries over between them" with scenarios {
-  input = "\u{feff}member, total ,case\r\nTRUE, 50 ,\"Ann, B\"\r\n,50,\r\n"
-  result = run_rules(discounts, "--cases -", input: input)
-  expect outcomes(result) == [
-    "Case (Ann, B): total = 50, member = true",
-    "  discount (single): percent = 5",
-    "Case (line 3): total = 50, member is missing",
-    "  discount (single): FAILED, needs member",
-  ]
-  expect (result.exit_code, result.stderr) == (1, "1 decided, 1 failed, 0 unreadable\n")
-}
-
-test "an empty CSV line isn't a case, but a pair of quotes or a line of spaces is" with scenarios {
-  result = run_rules(discounts, "--cases -", input: "total\n\n\"\"\n  \n")
-  expect outcomes(result).filter(line => line.starts_with("Case")) == [
-    "Case (line 3): total is missing, member is missing",
-    "Case (line 4): total is missing, member is missing",
-  ]
-}
-
 test "the example's cases" with scenarios {
   result = run_rules(shipping, "--cases c.csv", file: parcels)
   expect outcomes(result).filter(line => line.starts_with("  postage")) == [
@@ -243,40 +222,8 @@ test "the example's cases" with scenarios {
   expect (result.exit_code, result.stderr) == (1, "2 decided, 2 failed, 0 unreadable\n")
 }
 
-test "a case with a wrong value is reported, and the others run" with scenarios {
-  result = run_rules(discounts, "--cases -", input: "total,member\n1,maybe\n200,\n")
-  expect outcomes(result)
-    == ["Case (line 3): total = 200, member is missing", "  discount (single): percent = 10"]
-  expect result.exit_code == 2
-  expect result.stderr.lines() == [
-    "decide: -:2: member has to be true or false, but got `maybe`",
-    "1 decided, 0 failed, 1 unreadable",
-  ]
-}
-
-test "a wrong value gives exit code 2, even if another case failed" with scenarios {
-  result = run_rules(discounts, "--cases -", input: "case,total\n a ,1\nb,x\n")
-  expect outcomes(result)
-    == ["Case (a): total = 1, member is missing", "  discount (single): FAILED, needs member"]
-  expect result.exit_code == 2
-}
-
-test "a file of cases that can't be understood is refused" with scenarios {
-  arguments = "--cases -"
-  expect run_rules(discounts, arguments, input: "") == refused("the file of cases is empty")
-  expect run_rules(discounts, arguments, input: [0xff]) == refused("-: it isn't UTF-8 text")
-  expect run_rules(discounts, arguments, input: "total,membr\n1,yes\n")
-    == refused("`membr` isn't an input. The rules have total, member")
-  expect run_rules(discounts, arguments, input: "total,percent\n1,5\n")
-    == refused("`percent` isn't an input. The rules have total, member")
-  expect run_rules(discounts, arguments, input: "total, total\n1,2\n").exit_code == 2
+test "a case is given by arguments or in a file, but not both" with scenarios {
   expect run_rules(discounts, "total=1 --cases -").stderr.contains("but not both")
-
-  // An unquoted 1,000 shifts the cells. The cases above it have been printed.
-  result = run_rules(discounts, arguments, input: "total,member\n5,no\n1,000,no\n")
-  expect (result.exit_code, outcomes(result).size) == (2, 2)
-  expect result.stderr
-    == "decide: line 3 of the cases: a row has a different number of cells than the header\n"
 }
 
 test "a second file of cases is refused, and doesn't take the place of the first" with scenarios {
@@ -728,216 +675,6 @@ test "--total needs --cases, and is given once" with scenarios {
     == refused("--total was given twice (see --help)")
 }
 
-const coupons = """
-  input coupon: optional text
-
-  table fees: first
-  | coupon || fee: number |
-  | FREE || 0 |
-  | - || 5 |
-  """
-
-const empty_line = `this line is empty, so write "" for an empty value, or else remove the line`
-
-// What a run over c.csv prints on standard error, if it complains of these lines and no case fails.
-fn complaints(lines: [(Int, Str)], decided: Int) -> Text {
-  lines.map(((line, message)) => "decide: c.csv:{line}: {message}\n").join("")
-    + "{decided} decided, 0 failed, {lines.size} unreadable\n"
-}
-
-test "each empty line between the rows of one column is unreadable" with scenarios {
-  expected = """
-    Case (line 2): coupon = FREE
-      fees (first): fee = 0
-        decides    row 1, line 5: coupon FREE => fee = 0
-        overruled  row 2, line 6: always => fee = 5
-
-    Case (line 5): coupon = X
-      fees (first): fee = 5
-        decides    row 2, line 6: always => fee = 5
-        near miss  row 1, line 5: coupon = X, and the test is FREE
-
-
-    """
-  expect run_rules(coupons, total_fee, file: "coupon\nFREE\n\n\nX\n") == CommandResult {
-    exit_code: 2,
-    stdout: expected,
-    stderr: complaints([(3, empty_line), (4, empty_line)], decided: 2),
-  }
-}
-
-test "empty lines before the heading and after the last row are skipped" with scenarios {
-  expected = """
-    Case (line 3): coupon = FREE
-      fees (first): fee = 0
-        decides    row 1, line 5: coupon FREE => fee = 0
-        overruled  row 2, line 6: always => fee = 5
-
-    Case (line 4): coupon is blank
-      fees (first): fee = 5
-        decides    row 2, line 6: always => fee = 5
-        near miss  row 1, line 5: coupon is blank, and the test is FREE
-
-    Case (line 5): coupon is blank
-      fees (first): fee = 5
-        decides    row 2, line 6: always => fee = 5
-        near miss  row 1, line 5: coupon is blank, and the test is FREE
-
-    Case (line 6): coupon = X
-      fees (first): fee = 5
-        decides    row 2, line 6: always => fee = 5
-        near miss  row 1, line 5: coupon = X, and the test is FREE
-
-    Total: fee = 15
-
-    """
-  expect run_rules(coupons, total_fee, file: "\ncoupon\nFREE\n\"\"\n \nX\n\n\n")
-    == CommandResult { stdout: expected, stderr: complaints([], decided: 4) }
-}
-
-test "each line of a file is run, reported or skipped as the model says" (file: line_model.File)
-    with scenarios {
-  expected = file.expected()
-  result = run_rules(line_model.rules, total_fee, file: file.text())
-  expect outcomes(result).filter(line => line.starts_with("Case")) == expected.cases
-
-  messages = result.stderr.lines()
-  expect messages.last()
-    == "{expected.cases.size} decided, 0 failed, {expected.complaints.size} unreadable"
-  expect messages.size == expected.complaints.size + 1
-  for at, complaint in expected.complaints {
-    expect messages[at].starts_with("decide: c.csv:{complaint.line}: ")
-    expect messages[at].contains(complaint.advice)
-  }
-
-  is_readable = expected.complaints.is_empty()
-  without = run_rules(line_model.rules, "--cases -", file.text())
-  expect without.exit_code == if is_readable { 0 } else { 2 }
-  expect result == CommandResult {
-    exit_code: without.exit_code,
-    stdout: without.stdout + if is_readable { "Total: fee = {expected.total}\n" } else { "" },
-    stderr: without.stderr.replace("decide: -:", "decide: c.csv:"),
-  }
-}
-
-test "broken CSV ends the run at its own line, after the empty lines above it" with scenarios {
-  (row, line, reason) = each(
-    ("a,b", 3, "a row has a different number of cells than the header"),
-    ("\"a", 3, "a quote isn't closed"),
-    ("\"a\nb\"c", 4, "there's text after a cell's closing quote"),
-    ("\u{feff}\"a\"", 3, "an unquoted cell contains a quote"),
-  )
-  expect run_rules(coupons, total_fee, file: "coupon\n\n{row}\nFREE\n")
-    == refused("c.csv:2: {empty_line}\ndecide: line {line} of the cases: {reason}")
-}
-
-const zones = """
-  input zone: optional text
-
-  table fees: first
-  | zone || fee: number |
-  | home || 4 |
-  | - || 9 |
-  """
-
-// What those rules print for a case of this name that goes home.
-fn home_report(name: Str) -> Text {
-  """
-    Case ({name}): zone = home
-      fees (first): fee = 4
-        decides    row 1, line 5: zone home => fee = 4
-        overruled  row 2, line 6: always => fee = 9
-
-
-    """
-}
-
-const repeated_heading = "this row repeats the heading, so remove it"
-const empty_cells = "every cell of this row is empty, so remove it, or name it in a `case` column"
-
-test "the heading of a second export is unreadable" with scenarios {
-  heading = each("case,zone", "\u{feff}case,zone", "\u{feff}\"case\",\"zone\"", " case , zone")
-  file = "\u{feff}case,zone\r\na,home\r\n{heading}\r\nb,home\r\n"
-  expect run_rules(zones, total_fee, file: file) == CommandResult {
-    exit_code: 2,
-    stdout: home_report("a") + home_report("b"),
-    stderr: complaints([(3, repeated_heading)], decided: 2),
-  }
-}
-
-test "a row of empty cells is unreadable, unless it's named" with scenarios {
-  blank_report = """
-    Case (b): zone is blank
-      fees (first): fee = 9
-        decides    row 2, line 6: always => fee = 9
-        near miss  row 1, line 5: zone is blank, and the test is home
-
-
-    """
-  expect run_rules(zones, total_fee, file: "case,zone\na,home\n\nb,\n,\n , \n") == CommandResult {
-    exit_code: 2,
-    stdout: home_report("a") + blank_report,
-    stderr: complaints([(5, empty_cells), (6, empty_cells)], decided: 2),
-  }
-}
-
-test "a line of bare commas is unreadable, however many it has" with scenarios {
-  expect run_rules(zones, total_fee, file: "zone\n{each(",", ",,,")}\nhome\n") == CommandResult {
-    exit_code: 2,
-    stdout: home_report("line 3"),
-    stderr: complaints([(2, empty_cells)], decided: 1),
-  }
-}
-
-test "a row that's only like the heading is a case" with scenarios {
-  row = each("case,home", "a,zone", "zone,case", "Case,zone", "case,\u{feff}zone")
-  expect run_rules(zones, total_fee, file: "case,zone\n{row}\n").stderr
-    == complaints([], decided: 1)
-}
-
-const line_break = "this row has a line break inside a cell, so look for a stray quote"
-
-test "two stray quotes make one unreadable row, and so does a break at a cell's edge"
-    with scenarios {
-  file = "case,zone\nbox,home\n\",home\nlamp,home\n\",home\nvase,\"home\n\"\nbook,home\n"
-  expect run_rules(zones, total_fee, file: file) == CommandResult {
-    exit_code: 2,
-    stdout: home_report("box") + home_report("book"),
-    stderr: complaints([(3, line_break), (6, line_break)], decided: 2),
-  }
-}
-
-test "a row with a line break is reported for that, even if it's short, empty or the heading"
-    with scenarios {
-  row = each("\",home\nlamp,\"", "\"\n\",", "\"case\n\",zone", "\u{feff}case,\"zone\n\"")
-  expect run_rules(zones, total_fee, file: "case,zone\n{row}\nbook,home\n") == CommandResult {
-    exit_code: 2,
-    stdout: home_report("book"),
-    stderr: complaints([(2, line_break)], decided: 1),
-  }
-}
-
-test "every kind of line break is unreadable in a cell, but not in an argument" with scenarios {
-  value = "a{each("\n", "\r\n", "\r", "\u{b}", "\u{c}", "\u{85}", "\u{2028}", "\u{2029}")}b"
-  expect run_rules(zones, total_fee, file: "zone\n\"{value}\"\n")
-    == CommandResult { exit_code: 2, stderr: complaints([(2, line_break)], decided: 0) }
-  expect run_rules(zones, "'zone={value}'").exit_code == 0
-}
-
-test "wherever its quotes are, a file that gets a total had a case on each line" with scenarios {
-  (heading, choices) = each(
-    ("zone", ["home", "", `"`, `""`, `"home`, `home"`]),
-    ("case,zone", ["a,home", `",home`, `a,"`, `"a",""`, `"a,home`, `a",home`]),
-  )
-  lines = [choices[each(0..6)], choices[each(0..6)], choices[each(0..6)], choices[0]]
-  result = run_rules(zones, total_fee, file: "{heading}\n{lines.join("\n")}\n")
-  if result.stdout.contains("Total") {
-    expect result.stderr == complaints([], decided: lines.size)
-  } else {
-    expect result.exit_code == 2
-  }
-}
-
 test "an input or an output can't be named by a number" with scenarios {
   reason = "can't be a name, since a formula would read it as a number"
   budget = """
@@ -967,7 +704,7 @@ test "a name may still have digits, and a table's may be a number" with scenario
 
 test "the help says once that `-` is standard input, and nothing of standard output"
     with scenarios {
-  result = run_rules(zones, each("--help", "-h"))
+  result = run_rules(discounts, each("--help", "-h"))
   expect (result.exit_code, result.stderr) == (0, "")
   expect result.stdout.lines()
     .has("  --cases FILE  a CSV file with a case in each row, or - for standard input")

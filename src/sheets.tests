@@ -84,12 +84,15 @@ test "a row that's only like the heading is a case" with scenarios {
 
 // Empty lines
 
-test "an empty CSV line isn't a case, but a pair of quotes or a line of spaces is" with scenarios {
+test "in one column, an empty line is unreadable, but two quotes or a line of spaces is a case"
+    with scenarios {
   result = run_rules(discounts, "--cases -", input: "total\n\n\"\"\n  \n")
   expect outcomes(result).filter(line => line.starts_with("Case")) == [
     "Case (line 3): total is missing, member is missing",
     "Case (line 4): total is missing, member is missing",
   ]
+  expect result.stderr == "decide: -:2: {empty_line}\n0 decided, 2 failed, 1 unreadable\n"
+  expect result.exit_code == 2
 }
 
 test "each empty line between the rows of one column is unreadable" with scenarios {

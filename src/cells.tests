@@ -1,4 +1,6 @@
+import server/scenarios { CommandResult }
 import ./conditions { Fact }
+import ./main { refused, run_rules }
 
 const weight = Field { name: "weight", kind: :number }
 const city = Field { name: "city", kind: :text }
@@ -136,6 +138,64 @@ test "any other test that passes every value, or none, is accepted" {
   expect refusal(each("> 9999-12-31", "<= 9999-12-31"), day) == "accepted"
   expect refusal("home, world", zone) == "accepted"
   expect refusal("true, false", Field { name: "member", kind: :boolean }) == "accepted"
+}
+
+test "a band that's written with a comma is refused" with scenarios {
+  fees = """
+    input weight: number
+
+    table fees: first
+    | weight || fee: number |
+    | >= 5, < 10 || 4 |
+    | - || 9 |
+    """
+  season = """
+    input day: date
+
+    table season: first
+    | day || rate: text |
+    | 2027-12-25 || closed |
+    | not <= 2027-01-31, >= 2027-02-01 || low |
+    | - || high |
+    """
+  review = """
+    input weight: number
+
+    table extras: all
+    | weight || charges: list of number |
+    | > 2 || 3 |
+
+    table review: first
+    | charges || check: boolean |
+    | has < 10, 20, > 1 || true |
+    | - || false |
+    """
+  message = "a comma means \"or\", so two of these comparisons leave no value out between them. "
+    + "A band goes in brackets, as in [5..10)"
+  expect run_rules(fees, "weight=100") == refused("a.rules:5: {message}")
+  expect run_rules(season, "day=2027-12-25") == refused("a.rules:6: {message}")
+  expect run_rules(review, "weight=5") == refused("a.rules:9: {message}")
+}
+
+test "a comma still means `or` between comparisons that leave a value out" with scenarios {
+  rules = """
+    input weight: number
+
+    table fees: first
+    | weight || fee: number |
+    | < 1, > 10 || 20 |
+    | < 5, > 5 || 9 |
+    | < 5, [5..10], > 10 || 4 |
+    """
+  expected = """
+    Case: weight = 5
+      fees (first): fee = 4
+        decides    row 3, line 7: weight < 5, [5..10], > 10 => fee = 4
+        near miss  row 1, line 5: weight = 5, and the test is < 1, > 10
+        near miss  row 2, line 6: weight = 5, and the test is < 5, > 5
+
+    """
+  expect run_rules(rules, "weight=5") == CommandResult { stdout: expected }
 }
 
 test "the end of a cell is never dropped" {

@@ -1,4 +1,6 @@
+import server/scenarios { CommandResult }
 import ./conditions { Fact }
+import ./main { refused, run_rules }
 
 // The table that comes first is fed by the one below it.
 const linked = """
@@ -143,6 +145,41 @@ test "`not` and `has` with capitals are still text, and a name may look like `bl
     == "accepted"
 }
 
+// Rules with these lines above a catch-all. The first of them is line 6.
+fn routes(lines: Str) -> Text {
+  """
+    input zone: text
+    input coupon: optional text
+
+    table route: first
+    | zone | coupon || carrier: text |
+    {lines}
+    | - | - || courier |
+    """
+}
+
+test "a mistyped `-` or `blank` is refused, and so is a Markdown line" with scenarios {
+  (lines, word) = each(
+    ("| home | Blank || post |", "Blank"),
+    ("| home | -- || post |", "--"),
+    ("|---|---||---|\n| home | - || post |", "---"),
+  )
+  message = "expected a value, but found `{word}`. If that's the value, put it in quotes"
+  expect run_rules(routes(lines), "zone=home") == refused("a.rules:6: {message}")
+}
+
+test "dashes and `Blank` are text in quotes, and a case gives them without" with scenarios {
+  rules = routes("| A-1 | Blanket || post |\n" + `| "--" | "Blank" || "---" |`)
+  expected = """
+    Case: zone = --, coupon = Blank
+      route (first): carrier = ---
+        decides    row 2, line 7: zone "--" and coupon "Blank" => carrier = ---
+        overruled  row 3, line 8: always => carrier = courier
+
+    """
+  expect run_rules(rules, "zone=-- coupon=Blank") == CommandResult { stdout: expected }
+}
+
 // The cell is on line 3, in a row that never decides.
 fn with_output(kind: Str, cell: Str) -> Text {
   """
@@ -183,6 +220,47 @@ test "a name in a formula links tables, and can't make a circle" {
     == "1: a table can't feed itself, but bill needs price needs bill"
   expect refusal("table a: first\n|| x: number | y: number |\n|| 1 | = x |")
     == "1: a table can't feed itself, but a needs a"
+}
+
+test "an unknown name, a list or a circle in a formula is refused before any case runs"
+    with scenarios {
+  misspelled = """
+    input weight: number
+
+    table postage: first
+    | weight || fee: number |
+    | <= 2 || 4.50 |
+    | - || = 0.35 * wieght |
+    """
+  listed = """
+    input weight: number
+
+    table extras: all
+    | weight || charges: list of number |
+    | > 2 || = weight * 2 |
+
+    table bill: first
+    || total: number |
+    || = charges + 1 |
+    """
+  circular = """
+    input weight: number
+
+    table postage: first
+    | weight || fee: number |
+    | - || = weight - discount |
+
+    table offers: first
+    | fee || discount: number |
+    | > 10 || 2 |
+    | - || 0 |
+    """
+  expect run_rules(misspelled, "weight=1")
+    == refused("a.rules:6: `wieght` is neither an input nor a table's output")
+  expect run_rules(listed, "weight=3")
+    == refused("a.rules:9: a formula can't use charges, since it isn't a single number")
+  expect run_rules(circular, "weight=3")
+    == refused("a.rules:3: a table can't feed itself, but postage needs offers needs postage")
 }
 
 test "a word that reads as a number is that number, so it can't also be a name" {
@@ -229,4 +307,31 @@ test "a formula gets the value of any name that can be declared, and needs it" {
     expect (name, book.run(facts).facts.get("double")) == (name, some(number("10")))
     expect book.run(Map()).facts.get("double") is none
   }
+}
+
+test "an input or an output can't be named by a number" with scenarios {
+  reason = "can't be a name, since a formula would read it as a number"
+  budget = """
+    # Twice the budget.
+    input 2027: number
+
+    table plan: first
+    || limit: number |
+    || = 2027 * 2 |
+    """
+  overtime = "input pay: number\n\ntable overtime: first\n|| 1.5: number |\n|| = pay * 3 / 2 |\n"
+  expect run_rules(budget, each("2027=5", "")) == refused("a.rules:2: `2027` {reason}")
+  expect run_rules(overtime, "pay=20") == refused("a.rules:4: `1.5` {reason}")
+}
+
+test "a name may still have digits, and a table's may be a number" with scenarios {
+  name = each("plan", "2027")
+  rules = "input 401k: number\n\ntable {name}: first\n|| y2027: number |\n|| = 401k * 2 + 2027 |\n"
+  expected = """
+    Case: 401k = 5
+      {name} (first): y2027 = 2037
+        decides    row 1, line 5: always => y2027 = 401k * 2 + 2027 = 2037
+
+    """
+  expect run_rules(rules, "401k=5") == CommandResult { stdout: expected }
 }

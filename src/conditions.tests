@@ -1,7 +1,7 @@
-fn number(text: Str) -> Value { values.Kind.number.parse(text) else panic("that's a number") }
+import ./helpers { number_value }
 
 fn position(text: Str) -> i128 {
-  number(text).position() else panic("a number has a position")
+  number_value(text).position() else panic("a number has a position")
 }
 
 test "a boundary is on the side that the range states" {
@@ -20,7 +20,7 @@ test "a missing value isn't zero or false, and isn't anything else either" {
 
 test "only a blank is blank" {
   expect Test.is_blank.check(Fact.blank) == :passes
-  expect Test.is_blank.check(Fact.one(number("0"))) == :fails_test
+  expect Test.is_blank.check(Fact.one(number_value("0"))) == :fails_test
   expect Test.is_not_blank.check(Fact.one(:boolean(false))) == :passes
 }
 

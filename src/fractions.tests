@@ -1,4 +1,4 @@
-fn number(text: Str) -> Number { Number.parse(text) else panic("the test's number is valid") }
+import ./helpers { largest, number }
 
 fn shown(fraction: Fraction) -> Text {
   if fraction.to_number(0) is some(exact) { "{exact}" } else { "too many digits" }
@@ -12,7 +12,6 @@ fn rounded(text: Str, rounding: Rounding, step: Str) -> Text {
   shown(Fraction(number(text)).rounded(rounding, number(step)))
 }
 
-const largest = "999999999999999999.999999999999999999"
 const smallest = "0.000000000000000001"
 
 test "each operator is exact" {

@@ -1,6 +1,7 @@
 // Draws formulas, and works them out as README.md says to. This calls none of the program's code.
 import big { Integer }
 import random { Rng }
+import ./helpers { pick }
 
 // In lowest terms, with `bottom` above zero.
 pub data Ratio { top: Integer, bottom: Integer, places: Int }
@@ -113,8 +114,6 @@ fn Expression.binding(self) -> Int {
   :infix(_, sign, _) = self else return 3
   if sign is "*" | "/" { 2 } else { 1 }
 }
-
-fn pick(edit rng: Rng, choices: [Str]) -> Text { choices[rng.below(choices.size)] }
 
 const literals = ["0", "1", "2", "-3", "0.5", "-0.25", "1.50", "0.125", "999999999999999999"]
 

@@ -1,6 +1,7 @@
 // Draws rules files that mix every type, test and policy, and cases for them. This calls none of
 // the program's code. mixed_model.tests says what should come of them.
 import random { Rng }
+import ./helpers { pick }
 import ./mixed_formulas { Expression }
 
 // A value, as a cell writes it, as a case gives it and as the report shows it. Values of one type
@@ -106,8 +107,6 @@ pub data MixedTable {
 
 // Each of `tables` comes after those that feed it. `text` has them in any order.
 pub data Rules { inputs: List<Column>, tables: List<MixedTable>, text: Text }
-
-fn pick<T: Copy>(edit rng: Rng, choices: [T]) -> T { choices[rng.below(choices.size)] }
 
 // Numbers have the most ways to go wrong, so they're drawn most often.
 fn draw_sort(edit rng: Rng) -> Sort {

@@ -1,6 +1,4 @@
-fn number(text: Str) -> Number { Number.parse(text) else panic("the test's number is valid") }
-
-const largest = "999999999999999999.999999999999999999"
+import ./helpers { largest, number }
 
 test "a number prints as it was written" {
   text = each("0", "12", "-3", "4.50", "-0.05", "0.000000000000000001", largest)

@@ -1,10 +1,10 @@
+import ./helpers { number_fact }
+
 // Reports on a case with these numbers, without the report's first line.
 fn explained(table: Str, inputs: [(Text, Text)]) -> Text {
   book = rulebook.load("input a: number\ninput b: number\n{table}")
   var facts = Facts()
-  for (name, written) in inputs {
-    facts[name] = :one(values.Kind.number.parse(written) else panic("that's a number"))
-  }
+  for (name, written) in inputs { facts[name] = number_fact(written) }
 
   text(book, book.run(facts), none).lines()[1..].map(line => line[2..]).join("\n")
 }

@@ -1,5 +1,5 @@
 import server/scenarios { CommandResult }
-import ./conditions { Fact }
+import ./helpers { number_fact }
 import ./main { refused, run_rules }
 
 // The table that comes first is fed by the one below it.
@@ -17,11 +17,9 @@ const linked = """
   input weight: number
   """
 
-fn number(text: Str) -> Fact {
-  :one(values.Kind.number.parse(text) else panic("that's a number"))
+fn weighing(weight: Str) -> Run {
+  load(linked).run(Map.of_pairs([("weight", number_fact(weight))]))
 }
-
-fn weighing(weight: Str) -> Run { load(linked).run(Map.of_pairs([("weight", number(weight))])) }
 
 fn refusal(text: Str) -> Text {
   _ = load(text) catch e { return "{e.line}: {e.message}" }
@@ -30,8 +28,8 @@ fn refusal(text: Str) -> Text {
 
 test "a table runs after the one that feeds it" {
   expect load(linked).tables.map(table => table.name) == ["sizing", "price"]
-  expect weighing("1").facts.get("fee") == number("4.50")
-  expect weighing("3").facts.get("fee") == number("9")
+  expect weighing("1").facts.get("fee") == number_fact("4.50")
+  expect weighing("3").facts.get("fee") == number_fact("9")
   expect weighing("3").is_decided()
 }
 
@@ -83,7 +81,7 @@ test "large numbers are accepted where they aren't added up" {
 
 test "words in Hindi and Thai can be names, and need no quotes as text" {
   book = load("input वज़न: number\ntable ค่าส่ง: first\n| वज़न || देश: text |\n| > 1 || भारत |")
-  expect book.run(Map.of_pairs([("वज़न", number("2"))])).facts.get("देश") == :one(:text("भारत"))
+  expect book.run(Map.of_pairs([("वज़न", number_fact("2"))])).facts.get("देश") == :one(:text("भारत"))
 }
 
 // Rules with WORD on line 3, in each place where a text can be written.
@@ -265,7 +263,7 @@ test "an unknown name, a list or a circle in a formula is refused before any cas
 
 test "a word that reads as a number is that number, so it can't also be a name" {
   rules = "table t: first\n|| x: number |\n|| = 5 |"
-  expect load(rules).run(Map()).facts.get("x") == number("5")
+  expect load(rules).run(Map()).facts.get("x") == number_fact("5")
   expect refusal("input 5: number\n{rules}").starts_with("1: `5` can't be a name")
 }
 
@@ -303,8 +301,8 @@ test "a formula gets the value of any name that can be declared, and needs it" {
       continue
     }
 
-    facts = Map.of_pairs([(book.inputs.keys()[0], number("5"))])
-    expect (name, book.run(facts).facts.get("double")) == (name, some(number("10")))
+    facts = Map.of_pairs([(book.inputs.keys()[0], number_fact("5"))])
+    expect (name, book.run(facts).facts.get("double")) == (name, some(number_fact("10")))
     expect book.run(Map()).facts.get("double") is none
   }
 }

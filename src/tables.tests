@@ -1,7 +1,5 @@
+import ./helpers { number_fact, number_value }
 import ./rows { Condition }
-import ./values { Value }
-
-fn number(text: Str) -> Value { values.Kind.number.parse(text) else panic("that's a number") }
 
 // Charges 5 if `heavy` is true, and 2.50 if `fragile` is.
 fn fees(policy: Policy, combination: Combination) -> Table {
@@ -15,7 +13,7 @@ fn fees(policy: Policy, combination: Combination) -> Table {
 
 fn row_for(name: Str, fee: Str) -> Row {
   condition = Condition { name, test: :any_of([:exactly(:boolean(true))]), written: "true" }
-  Row { line: 1, conditions: [condition], outputs: [:value(number(fee))] }
+  Row { line: 1, conditions: [condition], outputs: [:value(number_value(fee))] }
 }
 
 fn parcel(is_heavy: Bool?, is_fragile: Bool?) -> Facts {
@@ -27,8 +25,8 @@ fn parcel(is_heavy: Bool?, is_fragile: Bool?) -> Facts {
 
 test "the policy says what two matches come to" {
   both = parcel(true, true)
-  expect fees(:first, :only).decide(both).outcomes == [:one(number("5"))]
-  expect fees(:all, :sum).decide(both).outcomes == [:one(number("7.50"))]
+  expect fees(:first, :only).decide(both).outcomes == [number_fact("5")]
+  expect fees(:all, :sum).decide(both).outcomes == [number_fact("7.50")]
   expect fees(:single, :only).decide(both)
     == Decision { standings: [:applies, :applies], verdict: :conflict([0, 1]) }
 }
@@ -40,17 +38,17 @@ test "a sum doesn't leave out a row whose input is missing" {
 
 test "no rows have a sum, but no min or max" {
   neither = parcel(false, false)
-  expect fees(:all, :sum).decide(neither).outcomes == [:one(number("0"))]
+  expect fees(:all, :sum).decide(neither).outcomes == [number_fact("0")]
   expect fees(:all, each(Combination.min, Combination.max)).decide(neither).verdict == :no_match
 }
 
 test "each output combines its own column, and one that needs a row fails the whole table" {
   var table = fees(:all, :sum)
   table.outputs.push(Output { name: "days", combination: :max, is_numeric: true })
-  table.rows[0].outputs.push(:value(number("3")))
-  table.rows[1].outputs.push(:value(number("4")))
-  expect table.decide(parcel(true, true)).outcomes == [:one(number("7.50")), :one(number("4"))]
-  expect table.decide(parcel(true, false)).outcomes == [:one(number("5")), :one(number("3"))]
+  table.rows[0].outputs.push(:value(number_value("3")))
+  table.rows[1].outputs.push(:value(number_value("4")))
+  expect table.decide(parcel(true, true)).outcomes == [number_fact("7.50"), number_fact("4")]
+  expect table.decide(parcel(true, false)).outcomes == [number_fact("5"), number_fact("3")]
   expect table.decide(parcel(false, false))
     == Decision { standings: [:near_miss, :near_miss], verdict: :no_match }
 }

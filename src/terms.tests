@@ -1,11 +1,12 @@
 import ./formulas
+import ./helpers { largest, number_fact }
 
 fn term(written: Str) -> Term { formulas.parse("= {written}").term }
 
 // `gone` is missing.
 fn facts_with(x: Str) -> Facts {
   var facts = Facts()
-  facts["x"] = :one(:number(Number.parse(x) else panic("that's a number")))
+  facts["x"] = number_fact(x)
   facts["empty"] = :blank
   facts
 }
@@ -23,7 +24,7 @@ test "the steps are exact, however many digits they need" {
   expect worked("1 / 3 + 1 / 6") == "0.5"
   expect worked("max(1 / 3, 0.333333333333333333) * 3") == "1.000000000000000000"
   expect worked("min(1 / -3, -1 / 4) * 12") == "-4"
-  x = each("999999999999999999.999999999999999999", "-0.000000000000000001")
+  x = each(largest, "-0.000000000000000001")
   expect worked("x{"*x".repeat(166)}{" / x".repeat(166)}", x) == x
 }
 

@@ -1,6 +1,7 @@
 // mixed_files.tests also checks the totals of drawn rules and cases against a model.
 import server/scenarios { CommandResult }
 import ./cases
+import ./helpers { largest, number }
 import ./main { refused, run_rules, total_fee }
 
 const every_output = """
@@ -24,9 +25,7 @@ const every_output = """
   || 1 | 2027-01-31 |
   """
 
-const largest = "999999999999999999.999999999999999999"
-
-fn amount(text: Str) -> Outcome { :amount(Number.parse(text) else panic("that's a number")) }
+fn amount(text: Str) -> Outcome { :amount(number(text)) }
 
 // The total of `due`, with a case for each amount. An empty one is missing.
 fn total_of(amounts: [Str]) -> Outcome {

@@ -107,6 +107,95 @@ test "a missing input doesn't matter if no row that could apply tests it" with s
   expect run_rules(discounts, "total=100.01").exit_code == 0
 }
 
+test "a leap day on a boundary, a blank under `not`, and a maximum of equal numbers"
+    with scenarios {
+  rules = """
+    input day: date
+    input coupon: optional text
+
+    table terms: all
+    | day | coupon || due: min of date | fee: max of number |
+    | [2028-02-01..2028-02-29] | - || 2028-03-31 | 0.3 |
+    | [2028-02-01..2028-02-29) | - || 2028-03-01 | 9 |
+    | >= 2028-02-29 | blank || 2028-03-15 | 0.300 |
+    | - | not SAVE10 || 2028-03-02 | 7 |
+    """
+  expected = """
+    Case: day = 2028-02-29, coupon is blank
+      terms (all): due = 2028-03-15, fee = 0.3
+        decides    row 1, line 6: day [2028-02-01..2028-02-29] => due = 2028-03-31, fee = 0.3
+        decides    row 3, line 8: day >= 2028-02-29 and coupon blank => due = 2028-03-15, fee = 0.300
+        near miss  row 2, line 7: day = 2028-02-29, and the test is [2028-02-01..2028-02-29)
+        near miss  row 4, line 9: coupon is blank, and the test is not SAVE10
+
+    """
+  expect run_rules(rules, "day=2028-02-29") == CommandResult { stdout: expected }
+}
+
+test "a missing input holds up its table, and the table that it feeds" with scenarios {
+  rules = """
+    input amount: number
+    input urgent: boolean
+
+    table notice: first
+    | level || days: number |
+    | board || 30 |
+    | - || 5 |
+
+    table approval: first
+    | amount | urgent || level: text |
+    | > 1000 | true || board |
+    | > 100 | - || manager |
+    | <= 100 | - || clerk |
+    """
+  expected = """
+    Case: amount = 5000, urgent is missing
+      approval (first): FAILED, needs urgent
+        held up    row 2, line 12: amount > 100 => level = manager
+        can't tell row 1, line 11: urgent is missing, and the test is true
+        near miss  row 3, line 13: amount = 5000, and the test is <= 100
+      notice (first): FAILED, needs level
+        held up    row 2, line 7: always => days = 5
+        can't tell row 1, line 6: level is missing, and the test is board
+
+    """
+  expect run_rules(rules, "amount=5000") == CommandResult { exit_code: 1, stdout: expected }
+}
+
+test "a list feeds a single-match table, where three rows clash" with scenarios {
+  rules = """
+    input fragile: boolean
+    input value: number
+
+    table extras: all
+    | fragile | value || handling: list of text |
+    | true | - || padding |
+    | - | >= 500 || "insured, signed" |
+    | false | < 500 || cooled |
+
+    table approval: single
+    | handling || approver: text |
+    | has padding || packer |
+    | has "insured, signed", cooled || supervisor |
+    | not has cooled || clerk |
+    | not has padding || nobody |
+    """
+  expected = """
+    Case: fragile = true, value = 500.00
+      extras (all): handling = [padding, "insured, signed"]
+        decides    row 1, line 6: fragile true => handling = padding
+        decides    row 2, line 7: value >= 500 => handling = "insured, signed"
+      approval (single): FAILED, rows 1, 2 and 3 all apply
+        conflicts  row 1, line 12: handling has padding => approver = packer
+        conflicts  row 2, line 13: handling has "insured, signed", cooled => approver = supervisor
+        conflicts  row 3, line 14: handling not has cooled => approver = clerk
+        near miss  row 4, line 15: handling = [padding, "insured, signed"], and the test is not has padding
+
+    """
+  expect run_rules(rules, "fragile=YES value=500.00")
+    == CommandResult { exit_code: 1, stdout: expected }
+}
+
 test "a case can't forge a line of the report" with scenarios {
   expect run_rules(shipping, "'coupon=a\n\u{1b}b'").stdout.contains("coupon = a\u{fffd}\u{fffd}b\n")
   expect run_rules(discounts, "'member=a\n\u{1b}b'")

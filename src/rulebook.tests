@@ -62,6 +62,43 @@ test "a cell's mistake is reported at its line" {
   expect refusal(linked.replace("4.50", "-")).starts_with("3: expected a value")
 }
 
+test "a wrong output is reported before a wrong test or formula above it" with scenarios {
+  rules = """
+    input weight: number
+
+    table postage: first
+    | size || fee: number |
+    | smal || 4.50 |
+    | - || = wieght * 2 |
+
+    table sizing: single
+    | weight || size: text | days: number |
+    | <= 2 || small | 1 |
+    | > 2 || large | soon |
+    """
+  wanted = "a number such as 12.50, with up to 18 digits on each side of the point"
+  expect run_rules(rules, "weight=1")
+    == refused("a.rules:11: days has to be {wanted}, but got `soon`")
+}
+
+test "a wrong test is reported before a formula's wrong name above it" with scenarios {
+  rules = """
+    input weight: number
+
+    table postage: first
+    | size || fee: number |
+    | - || = wieght * 2 |
+    | smal || 4.50 |
+
+    table sizing: single
+    | weight || size: text |
+    | <= 2 || small |
+    | > 2 || large |
+    """
+  expect run_rules(rules, "weight=1")
+    == refused("a.rules:6: size has to be one of small, large, but got `smal`")
+}
+
 test "there has to be something to run" {
   expect refusal("") == "1: there are no tables"
   expect refusal(each("table t: first", "table t: first\n|| x: text |"))

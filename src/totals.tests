@@ -181,6 +181,80 @@ test "a total fails if its own table does, and doesn't count that case as zero" 
   expect result.exit_code == 1
 }
 
+const light_parcels = """
+  input weight: number
+  input zone: one of home, world
+  input coupon: optional text
+
+  table postage: single
+  | zone | weight || fee: number |
+  | home | (0..2] || 4.50 |
+  | world | (0..2] || 12 |
+  """
+
+test "a total of a file as a spreadsheet exports it" with scenarios {
+  expected = """
+    Case (Lamp, "tall"): weight = 2, zone = world, coupon is blank
+      postage (single): fee = 12
+        decides    row 2, line 8: zone world and weight (0..2] => fee = 12
+        near miss  row 1, line 7: zone = world, and the test is home
+
+    Case (line 4): weight = 0.5, zone = home, coupon is blank
+      postage (single): fee = 4.50
+        decides    row 1, line 7: zone home and weight (0..2] => fee = 4.50
+        near miss  row 2, line 8: zone = home, and the test is world
+
+    Total: fee = 16.50
+
+    """
+  file = "\u{feff} zone ,case,weight\r\nworld,\"Lamp, \"\"tall\"\"\", 2 \r\n\r\nhome,,0.5"
+  expect run_rules(light_parcels, total_fee, file: file)
+    == CommandResult { stdout: expected, stderr: "2 decided, 0 failed, 0 unreadable\n" }
+}
+
+test "a total counts the cases that lack an amount, for whatever reason" with scenarios {
+  expected = """
+    Case (book): weight = 1, zone = home, coupon is blank
+      postage (single): fee = 4.50
+        decides    row 1, line 7: zone home and weight (0..2] => fee = 4.50
+        near miss  row 2, line 8: zone = home, and the test is world
+
+    Case (anvil): weight = 45, zone = home, coupon is blank
+      postage (single): FAILED, no row applies
+        near miss  row 1, line 7: weight = 45, and the test is (0..2]
+
+    Case (vase): weight is missing, zone = world, coupon is blank
+      postage (single): FAILED, needs weight
+        can't tell row 2, line 8: weight is missing, and the test is (0..2]
+
+    Total: FAILED, fee is missing in 2 cases
+
+    """
+  file = "case,zone,weight\nbook,home,1\nanvil,home,45\nvase,world,\n"
+  expect run_rules(light_parcels, total_fee, file: file) == CommandResult {
+    exit_code: 1,
+    stdout: expected,
+    stderr: "1 decided, 2 failed, 0 unreadable\n",
+  }
+}
+
+test "broken CSV ends the run, with no total and no count" with scenarios {
+  expected = """
+    Case (book): weight = 1, zone = home, coupon is blank
+      postage (single): fee = 4.50
+        decides    row 1, line 7: zone home and weight (0..2] => fee = 4.50
+        near miss  row 2, line 8: zone = home, and the test is world
+
+
+    """
+  file = "case,zone,weight\nbook,home,1\nanvil,home,1,000\nvase,world,2\n"
+  expect run_rules(light_parcels, total_fee, file: file) == CommandResult {
+    exit_code: 2,
+    stdout: expected,
+    stderr: "decide: line 3 of the cases: a row has a different number of cells than the header\n",
+  }
+}
+
 // What the ledger prints for a file of these amounts, before any total.
 fn ledger_reports(amounts: [Str]) -> Text {
   var reports = ""

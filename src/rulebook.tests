@@ -99,6 +99,55 @@ test "a wrong test is reported before a formula's wrong name above it" with scen
     == refused("a.rules:6: size has to be one of small, large, but got `smal`")
 }
 
+test "of many mistakes, each is reported in its turn" {
+  var rules = """
+    table circle: first
+    | looped || looped: number |
+    | - || 1 |
+    table formulas: first
+    || doubled: number | halved: number |
+    || 1 | = wieght / 2 |
+    || = zone * 2 | 1 |
+    table tests: first
+    | weight || fee: number |
+    | light || 1 |
+    table heading: first
+    | weight | zoen || days: number |
+    | heavy | - || 1 |
+    table outputs: all
+    || fee: sum of number | count: sum of number |
+    || 999999999999999999 | many |
+    || 1 | 1 |
+    || lots | 1 |
+    table tests: single
+    input weight: number
+    input zone: text
+    input zone: date
+    """
+
+  // Each mistake is mended once it has been reported.
+  for (start, wrong, right) in [
+    ("19: there's already a table named tests", "tests: single", "empty: single"),
+    ("22: zone is also declared on line 21", "zone: date", "day: date"),
+    ("18: fee has to be a number", "lots", "0"),
+    ("15: fee could add up to more", "999999999999999999", "9"),
+    ("15: fee is also declared on line 9", "fee: sum", "extra: sum"),
+    ("16: count has to be a number", "many", "2"),
+    ("19: empty needs a heading", "table empty: single", ""),
+    ("10: weight has to be a number", "light", "1"),
+    ("12: `zoen` is neither", "zoen", "zone"),
+    ("13: weight has to be a number", "heavy", "2"),
+    ("6: `wieght` is neither", "wieght", "weight"),
+    ("7: a formula can't use zone", "zone * 2", "weight * 2"),
+    ("1: a table can't feed itself", "| looped ||", "| weight ||"),
+  ] {
+    expect refusal(rules).first_bytes(start.size) == start
+    rules = rules.replace(wrong, right)
+  }
+
+  expect refusal(rules) == "accepted"
+}
+
 test "there has to be something to run" {
   expect refusal("") == "1: there are no tables"
   expect refusal(each("table t: first", "table t: first\n|| x: text |"))

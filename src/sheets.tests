@@ -227,6 +227,33 @@ test "a file of cases that can't be understood is refused" with scenarios {
     == "decide: line 3 of the cases: a row has a different number of cells than the header\n"
 }
 
+test "a heading that's broken, or names a column twice, is refused at its line" with scenarios {
+  repeated = "two columns have the same name"
+  (heading, line, reason) = each(
+    (each("zone,zone", "zone, zone", "\"zone\n\",case,zone", " , "), 3, repeated),
+    ("zone,zone,\"", 3, "a quote isn't closed"),
+    ("\"zone\n\",ca\"se", 4, "an unquoted cell contains a quote"),
+    ("\r\r", 3, "a CR isn't followed by an LF"),
+  )
+  expect run_rules(zones, total_fee, file: "\n\r\n{heading}\nhome\n")
+    == refused("line {line} of the cases: {reason}")
+}
+
+test "a column with no name isn't an input, and nor is one with a late byte order mark"
+    with scenarios {
+  (file, name) = each(
+    (each(",", " ,  ", "zone,,"), ""),
+    (each("\n\u{feff}zone", "\u{feff}\u{feff}zone"), "\u{feff}zone"),
+  )
+  expect run_rules(zones, total_fee, file: file)
+    == refused("`{name}` isn't an input. The rules have zone")
+}
+
+test "a file of only empty lines has no heading" with scenarios {
+  expect run_rules(zones, total_fee, file: each("\n", "\u{feff}", "\u{feff}\r\n\n"))
+    == refused("the file of cases is empty")
+}
+
 test "broken CSV ends the run at its own line, after the empty lines above it" with scenarios {
   (row, line, reason) = each(
     ("a,b", 3, "a row has a different number of cells than the header"),

@@ -9,6 +9,9 @@ data Source { table: Size, column: Size }
 
 type Declarations = Map<Text, Declaration>
 
+// A table's output cells once they're parsed, by row and then by column.
+type Entries = List<List<Entry>>
+
 pub fn load(text: Str) -> Rulebook { link(drafts.parse(text)) }
 
 fn link(draft: Draft) -> Rulebook {
@@ -22,8 +25,9 @@ fn link(draft: Draft) -> Rulebook {
   if draft.tables.is_empty() { fail RulesError { line: 1, message: "there are no tables" } }
   check_table_names(draft.tables)
 
-  declared = declarations_in(draft)
-  built = draft.tables.map(table => build_table(table, declared))
+  (declared, entries) = read_declarations(draft)
+  var built = List<Table>()
+  for at, given in take entries { built.push(build_table(draft.tables[at], given, declared)) }
   order = run_order(draft.tables, built, declared)
   Rulebook {
     inputs: Map.of(draft.inputs, input => (input.field.name, input.field)),
@@ -31,31 +35,38 @@ fn link(draft: Draft) -> Rulebook {
   }
 }
 
-fn declarations_in(draft: Draft) -> Declarations {
-  claim if succeeds { is_keyed_by_name(result) }
+// Also returns each table's entries, since what a text output can be depends on those.
+fn read_declarations(draft: Draft) -> (Declarations, List<Entries>) {
+  claim if succeeds { is_keyed_by_name(result.0) }
   claim if succeeds {
-    every input in draft.inputs { declares(result, input.field.name, none) }
+    every input in draft.inputs { declares(result.0, input.field.name, none) }
   }
 
   claim if succeeds {
     every at, table in draft.tables {
       every column, name in table.output_names() {
-        declares(result, name, Source { table: at, column })
+        declares(result.0, name, Source { table: at, column })
       }
     }
   }
 
-  var declared = Declarations()
+  claim if succeeds {
+    result.1.size == draft.tables.size
+      and every at, table in draft.tables { fill_the_outputs(result.1[at], table) }
+  }
+
+  var declared = Declarations(), entries = List<Entries>()
   for input in draft.inputs {
     declare(edit declared, Declaration { line: input.line, field: input.field, source: none })
   }
 
-  for at, table in draft.tables { declare_outputs(edit declared, table, at) }
+  for at, table in draft.tables { entries.push(read_outputs(edit declared, table, at)) }
 
-  declared
+  (declared, entries)
 }
 
-fn declare_outputs(edit declared: Declarations, table: DraftTable, at: Size) {
+// Parses, checks and declares one column at a time.
+fn read_outputs(edit declared: Declarations, table: DraftTable, at: Size) -> Entries {
   claim if succeeds and is_keyed_by_name(old declared) { is_keyed_by_name(declared) }
   claim if succeeds {
     every name, earlier in old declared { declares(declared, name, earlier.source) }
@@ -67,12 +78,25 @@ fn declare_outputs(edit declared: Declarations, table: DraftTable, at: Size) {
     }
   }
 
+  claim if succeeds { fill_the_outputs(result, table) }
+
   heading = heading_of(table)
+  var entries: Entries = table.rows.map(_ => List<Entry>())
   for column, output in heading.outputs {
-    field = narrowed(output.field, given_values(table, column))
+    for row, edit given in entries { given.push(given_entry(table.rows[row], column, output)) }
+    values = plain_values(entries, column)
+    check_sum(output, values, heading.line)
+    field = narrowed(output.field, values)
     source = Source { table: at, column }
     declare(edit declared, Declaration { line: heading.line, field, source })
   }
+
+  entries
+}
+
+spec fn fill_the_outputs(entries: Entries, table: DraftTable) -> Bool {
+  entries.size == table.rows.size
+    and every given in entries { given.size == table.output_names().size }
 }
 
 spec fn declares(declared: Declarations, name: Str, source: Source?) -> Bool {
@@ -108,20 +132,17 @@ fn declare(edit declared: Declarations, take declaration: Declaration) {
 }
 
 // Leaves out formulas, whose results are only known once a case runs.
-fn given_values(table: DraftTable, column: Size) -> List<Value> {
-  heading = heading_of(table)
-  output = heading.outputs[column]
-  given = table.rows.filter_map(row => {
-    if given_entry(row, column, output) is :value(value) { some(value) } else { none }
-  })
+fn plain_values(entries: Entries, column: Size) -> List<Value> {
+  entries.filter_map(given => if given[column] is :value(value) { some(value) } else { none })
+}
 
+fn check_sum(output: OutputColumn, given: [Value], line: Int) {
+  if output.combination != :sum { return }
   amounts = given.filter_map(value => if value is :number(amount) { some(amount) } else { none })
-  if output.combination == :sum and not numbers.can_be_totaled(amounts) {
+  if not numbers.can_be_totaled(amounts) {
     message = "{output.field.name} could add up to more than {numbers.max_digits} digits"
-    fail RulesError { line: heading.line, message }
+    fail RulesError { line, message }
   }
-
-  given
 }
 
 fn given_entry(row: DraftRow, column: Size, output: OutputColumn) -> Entry {
@@ -145,8 +166,8 @@ fn narrowed(field: Field, given: [Value]) -> Field {
   Field { ..field, kind: :choice(Set.of(given.map(value => "{value}"))) }
 }
 
-fn build_table(table: DraftTable, declared: Declarations) -> Table {
-  proved require is_keyed_by_name(declared)
+fn build_table(table: DraftTable, take entries: Entries, declared: Declarations) -> Table {
+  proved require is_keyed_by_name(declared) and fill_the_outputs(entries, table)
   claim if succeeds { result.name == table.name and result.has_full_rows() }
   claim if succeeds {
     result.outputs.map(output => output.name) == table.output_names()
@@ -166,6 +187,12 @@ fn build_table(table: DraftTable, declared: Declarations) -> Table {
 
   heading = heading_of(table)
   tested = tested_columns(table, declared).map(declaration => declaration.field)
+  var built = List<Row>()
+  for at, outputs in take entries {
+    row = table.rows[at]
+    built.push(Row { line: row.line, conditions: read_conditions(row, tested), outputs })
+  }
+
   Table {
     name: table.name,
     policy: table.policy,
@@ -174,7 +201,7 @@ fn build_table(table: DraftTable, declared: Declarations) -> Table {
       combination: each.combination,
       is_numeric: each.field.kind is :number,
     }),
-    rows: table.rows.map(row => build_row(row, tested, heading.outputs)),
+    rows: built,
   }
 }
 
@@ -204,19 +231,18 @@ fn operand_source(declared: Declarations, name: Str, line: Int) -> Source? {
   declaration.source
 }
 
-fn build_row(row: DraftRow, tested: [Field], outputs: [OutputColumn]) -> Row {
-  claim if succeeds { result.outputs.size == outputs.size }
+fn read_conditions(row: DraftRow, tested: [Field]) -> List<Condition> {
   claim if succeeds {
-    every condition in result.conditions {
+    every condition in result {
       any field in tested { field.name == condition.name }
     }
   }
 
   claim if succeeds {
-    every condition in result.conditions { condition.test.has_no_covering_pair() }
+    every condition in result { condition.test.has_no_covering_pair() }
   }
 
-  var built = Row { line: row.line, conditions: [], outputs: [] }
+  var conditions = List<Condition>()
   for column, field in tested {
     written = row.tests[column]
     parsed = cells.parse_test(written, field) catch e {
@@ -224,13 +250,11 @@ fn build_row(row: DraftRow, tested: [Field], outputs: [OutputColumn]) -> Row {
     }
 
     if parsed is some(test) {
-      built.conditions.push(Condition { name: field.name, test, written })
+      conditions.push(Condition { name: field.name, test, written })
     }
   }
 
-  for column, output in outputs { built.outputs.push(given_entry(row, column, output)) }
-
-  built
+  conditions
 }
 
 // Returns the tables' positions in the file, in the order that they're to run.

@@ -12,8 +12,13 @@ type Declarations = Map<Text, Declaration>
 // A table's output cells once they're parsed, by row and then by column.
 type Entries = List<List<Entry>>
 
+// `used` has the names that the table's heading tests, and then those in its formulas. A column
+// links two tables even if all of its cells are `-`.
+data BuiltTable { line: Int, table: Table, used: List<Text> }
+
 pub fn load(text: Str) -> Rulebook { link(drafts.parse(text)) }
 
+// If the rules have several mistakes, the order of these steps says which one is reported.
 fn link(draft: Draft) -> Rulebook {
   // No table is left out.
   claim if succeeds {
@@ -26,12 +31,14 @@ fn link(draft: Draft) -> Rulebook {
   check_table_names(draft.tables)
 
   (declared, entries) = read_declarations(draft)
-  var built = List<Table>()
+  var built = List<BuiltTable>()
   for at, given in take entries { built.push(build_table(draft.tables[at], given, declared)) }
-  order = run_order(draft.tables, built, declared)
+  for each in built { check_operands(each.table, declared) }
+
+  order = run_order(built, declared)
   Rulebook {
     inputs: Map.of(draft.inputs, input => (input.field.name, input.field)),
-    tables: order.map(position => built[position]),
+    tables: order.map(position => built[position].table),
   }
 }
 
@@ -166,69 +173,62 @@ fn narrowed(field: Field, given: [Value]) -> Field {
   Field { ..field, kind: :choice(Set.of(given.map(value => "{value}"))) }
 }
 
-fn build_table(table: DraftTable, take entries: Entries, declared: Declarations) -> Table {
-  proved require is_keyed_by_name(declared) and fill_the_outputs(entries, table)
-  claim if succeeds { result.name == table.name and result.has_full_rows() }
+fn build_table(drafted: DraftTable, take entries: Entries, declared: Declarations) -> BuiltTable {
+  proved require is_keyed_by_name(declared) and fill_the_outputs(entries, drafted)
   claim if succeeds {
-    result.outputs.map(output => output.name) == table.output_names()
+    result.table.name == drafted.name and result.table.has_full_rows()
   }
 
   claim if succeeds {
-    every row in result.rows {
-      every condition in row.conditions { table.tested_names().has(condition.name) }
+    result.table.outputs.map(output => output.name) == drafted.output_names()
+  }
+
+  claim if succeeds {
+    every row in result.table.rows {
+      every condition in row.conditions {
+        drafted.tested_names().has(condition.name) and condition.test.has_no_covering_pair()
+      }
     }
   }
 
   claim if succeeds {
-    every row in result.rows {
-      every condition in row.conditions { condition.test.has_no_covering_pair() }
+    every name: Text {
+      if drafted.tested_names().has(name) or result.table.uses_name(name) { result.used.has(name) }
     }
   }
 
-  heading = heading_of(table)
-  tested = tested_columns(table, declared).map(declaration => declaration.field)
+  heading = heading_of(drafted)
+  tested = tested_fields(heading, declared)
   var built = List<Row>()
   for at, outputs in take entries {
-    row = table.rows[at]
+    row = drafted.rows[at]
     built.push(Row { line: row.line, conditions: read_conditions(row, tested), outputs })
   }
 
-  Table {
-    name: table.name,
-    policy: table.policy,
-    outputs: heading.outputs.map(each => Output {
-      name: each.field.name,
-      combination: each.combination,
-      is_numeric: each.field.kind is :number,
-    }),
-    rows: built,
-  }
+  used = heading.tested + built.flat_map(row => row.operands())
+  outputs = heading.outputs.map(each => Output {
+    name: each.field.name,
+    combination: each.combination,
+    is_numeric: each.field.kind is :number,
+  })
+
+  table = Table { name: drafted.name, policy: drafted.policy, outputs, rows: built }
+  BuiltTable { line: drafted.line, table, used }
 }
 
-fn tested_columns(table: DraftTable, declared: Declarations) -> List<Declaration> {
+fn tested_fields(heading: Heading, declared: Declarations) -> List<Field> {
   claim if succeeds {
-    result.size == table.tested_names().size and every column, name in table.tested_names() {
-      declared.get(name) is some(declaration) and identical(result[column], declaration)
+    result.size == heading.tested.size and every column, name in heading.tested {
+      declared.get(name) is some(declaration) and identical(result[column], declaration.field)
     }
   }
 
-  heading = heading_of(table)
-  heading.tested.map(name => look_up(declared, name, heading.line))
+  heading.tested.map(name => look_up(declared, name, heading.line).field)
 }
 
 fn look_up(declared: Declarations, name: Str, line: Int) -> read Declaration {
   declared.get(name)
     else fail RulesError { line, message: "`{name}` is neither an input nor a table's output" }
-}
-
-// Checks a name in a formula. Returns none if it's an input.
-fn operand_source(declared: Declarations, name: Str, line: Int) -> Source? {
-  declaration = look_up(declared, name, line)
-  if declaration.field.kind is not :number or declaration.field.shape == :list {
-    fail RulesError { line, message: "a formula can't use {name}, since it isn't a single number" }
-  }
-
-  declaration.source
 }
 
 fn read_conditions(row: DraftRow, tested: [Field]) -> List<Condition> {
@@ -257,102 +257,67 @@ fn read_conditions(row: DraftRow, tested: [Field]) -> List<Condition> {
   conditions
 }
 
+// Each name in a formula has to stand for a single number.
+fn check_operands(table: Table, declared: Declarations) {
+  for row in table.rows {
+    for name in row.operands() {
+      field = look_up(declared, name, row.line).field
+      if field.kind is not :number or field.shape == :list {
+        message = "a formula can't use {name}, since it isn't a single number"
+        fail RulesError { line: row.line, message }
+      }
+    }
+  }
+}
+
 // Returns the tables' positions in the file, in the order that they're to run.
-fn run_order(drafted: [DraftTable], built: [Table], declared: Declarations) -> List<Int> {
-  proved require built.size == drafted.size
+fn run_order(built: [BuiltTable], declared: Declarations) -> List<Int> {
   claim if succeeds {
-    result.size == drafted.size and every position in result { 0 <= position < drafted.size }
+    result.size == built.size and every position in result { 0 <= position < built.size }
   }
 
   claim if succeeds {
-    every position in 0..drafted.size { result.has(position) }
+    every position in 0..built.size { result.has(position) }
   }
 
   claim if succeeds { result.all_distinct(position => position) }
   claim if succeeds {
     every at, position in result {
-      every name in drafted[position].tested_names() {
+      every name in built[position].used {
         if declared.get(name)?.source is some(source) { result[..at].has(source.table) }
       }
     }
   }
 
-  claim if succeeds {
-    every at, position in result {
-      every name: Text {
-        if built[position].has_operand(name) and declared.get(name)?.source is some(source) {
-          result[..at].has(source.table)
-        }
-      }
-    }
-  }
-
-  needs = graph.Graph.from_edges(drafted.size, links(drafted, built, declared))
+  needs = graph.Graph.from_edges(built.size, links(built, declared))
     else panic("each link is between two of the file's tables")
   order = needs.reverse_toposort() catch cycle {
-    circle = cycle.nodes.map(node => drafted[node].name)
+    circle = cycle.nodes.map(node => built[node].table.name)
     fail RulesError {
-      line: drafted[cycle.nodes[0]].line,
+      line: built[cycle.nodes[0]].line,
       message: "a table can't feed itself, but {circle.join(" needs ")} needs {circle[0]}",
     }
   }
 
   positions = order.map(position => Int(position))
-  proof pigeonhole(range_list(0, drafted.size), position => position, positions)
+  proof pigeonhole(range_list(0, built.size), position => position, positions)
   positions
 }
 
 // Pairs each table's position with that of each table that feeds it.
-fn links(drafted: [DraftTable], built: [Table], declared: Declarations) -> List<(Int, Int)> {
-  proved require built.size == drafted.size
-  claim if succeeds {
-    every at, table in drafted {
-      every name in table.tested_names() {
-        if declared.get(name)?.source is some(source) { result.has((at, source.table)) }
-      }
-    }
-  }
-
-  claim if succeeds {
-    every at, table in built {
-      every name: Text {
-        if table.has_operand(name) and declared.get(name)?.source is some(source) {
-          result.has((at, source.table))
-        }
-      }
+fn links(built: [BuiltTable], declared: Declarations) -> List<(Int, Int)> {
+  claim every at, each in built {
+    every name in each.used {
+      if declared.get(name)?.source is some(source) { result.has((at, source.table)) }
     }
   }
 
   var found = List<(Int, Int)>()
-  for at, table in drafted {
-    for feeder in feeders_of(table, built[at], declared) { found.push((at, feeder)) }
+  for at, each in built {
+    for name in each.used {
+      if declared.get(name)?.source is some(source) { found.push((at, source.table)) }
+    }
   }
 
   found
-}
-
-// The positions of the tables whose outputs this one tests, or names in its formulas.
-fn feeders_of(drafted: DraftTable, table: Table, declared: Declarations) -> List<Size> {
-  claim if succeeds {
-    every name in drafted.tested_names() {
-      if declared.get(name)?.source is some(source) { result.has(source.table) }
-    }
-  }
-
-  claim if succeeds {
-    every name: Text {
-      if table.has_operand(name) and declared.get(name)?.source is some(source) {
-        result.has(source.table)
-      }
-    }
-  }
-
-  var feeders = tested_columns(drafted, declared).filter_map(column => column.source?.table)
-  for row in table.rows {
-    for name in row.operands() {
-      if operand_source(declared, name, row.line) is some(source) { feeders.push(source.table) }
-    }
-  }
-
-  feeders
 }

@@ -40,9 +40,7 @@ spec fn has_distinct_names(inputs: Map<Text, Field>, tables: [Table]) -> Bool {
 spec fn is_in_order(tables: [Table]) -> Bool {
   every at, table in tables {
     every later in at..tables.size {
-      every output in tables[later].outputs {
-        not table.tests(output.name) and not table.has_operand(output.name)
-      }
+      every output in tables[later].outputs { not table.uses_name(output.name) }
     }
   }
 }

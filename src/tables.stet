@@ -18,14 +18,11 @@ pub spec fn Table.has_full_rows(self) -> Bool {
   every row in @rows { row.outputs.size == @outputs.size }
 }
 
-pub spec fn Table.tests(self, name: Str) -> Bool {
+// Whether a row tests it, or has it in a formula.
+pub spec fn Table.uses_name(self, name: Text) -> Bool {
   any row in @rows {
-    any condition in row.conditions { condition.name == name }
+    row.has_operand(name) or any condition in row.conditions { condition.name == name }
   }
-}
-
-pub spec fn Table.has_operand(self, name: Text) -> Bool {
-  any row in @rows { row.has_operand(name) }
 }
 
 // `standings` has an item for each row. `outcomes` has one for each output if the verdict is
@@ -118,12 +115,8 @@ pub proof fn unused_facts_never_matter(
   others: Facts,
   decision: Decision,
 ) {
-  require every row in table.rows {
-    every condition in row.conditions { facts.get(condition.name) == others.get(condition.name) }
-  }
-
   require every name: Text {
-    if table.has_operand(name) { facts.get(name) == others.get(name) }
+    if table.uses_name(name) { facts.get(name) == others.get(name) }
   }
 
   claim table.comes_to(facts, decision) == table.comes_to(others, decision)
@@ -256,9 +249,8 @@ pub proof fn missing_values_never_matter(
   earlier: Decision,
   later: Decision,
 ) {
-  require every row in table.rows { row.is_filled_in(partial, fuller) }
   require every name: Text {
-    if table.has_operand(name) and partial.has(name) { fuller.get(name) == partial.get(name) }
+    if table.uses_name(name) and partial.has(name) { fuller.get(name) == partial.get(name) }
   }
 
   require table.has_full_rows()

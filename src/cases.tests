@@ -1,4 +1,4 @@
-import ./drafts
+import ./line_breaks
 
 const one_text = "input city: text\ntable t: first\n|| fee: number |\n|| 1 |"
 
@@ -21,7 +21,7 @@ test "any bytes mean the same in an argument as in a readable row" (raw: List<u8
   // The last is valid text that looks like the escape for a byte that isn't.
   for typed in [concat(["city", text]), raw, copy text.bytes, concat([text, "\u{10fefc}"])] {
     cell = typed.utf8_lossy()
-    is_unreadable = unicode.trim(cell) == "city" or cell.chars.any(drafts.is_line_break)
+    is_unreadable = unicode.trim(cell) == "city" or cell.chars.any(line_breaks.is_line_break)
     expect as_csv(book, typed) == if is_unreadable { none } else { as_argument(book, typed) }
   }
 }

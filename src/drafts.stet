@@ -4,6 +4,7 @@ import scan { Scanner }
 import unicode
 import ./cells { eat_keyword, expect_end, mistake }
 import ./combining { Combination }
+import ./line_breaks { is_line_break }
 import ./numbers { Number }
 import ./policies { Policy }
 import ./values { Field, Kind }
@@ -59,8 +60,6 @@ fn statement_in(content: Str) -> Str {
 
   unicode.trim(without_comment(content))
 }
-
-pub fn is_line_break(c: Char) -> Bool { c is '\n'..='\r' | '\u{85}' | '\u{2028}' | '\u{2029}' }
 
 // A comment begins at a # that starts a word and isn't in quotes.
 fn without_comment(content: Str) -> Str {

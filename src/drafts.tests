@@ -81,7 +81,7 @@ fn contents(draft: Draft) -> (List<Field>, List<List<List<Text>>>) {
 }
 
 // Unicode's line breaks (UAX #14), any of which an editor may show as the end of a line.
-const line_breaks: List<Text> = [
+const every_break: List<Text> = [
   "\n",
   "\r\n",
   "\r",
@@ -97,7 +97,7 @@ test "however a line ends, a file that's accepted has lost nothing" (seed: u64) 
   plain = mixed_rules.draw_rules(edit rng, has_formulas: each(false, true)).text
   lines = plain.lines()
   odd_line = rng.below(lines.size)
-  odd_break = line_breaks[rng.below(line_breaks.size)]
+  odd_break = every_break[rng.below(every_break.size)]
 
   var text = ""
   for at, line in lines {

@@ -2,7 +2,7 @@
 // a whole file it passes over empty lines without a word.
 import csv
 import unicode
-import ./drafts { is_line_break }
+import ./line_breaks { is_line_break }
 
 const byte_order_mark = "\u{feff}"
 

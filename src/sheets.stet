@@ -6,40 +6,65 @@ import ./line_breaks { is_line_break }
 
 const byte_order_mark = "\u{feff}"
 
-// `names` is the heading, which an empty file lacks. `rest` is still to be read, and begins at
-// `line`.
-pub type Sheet { pub readonly names: List<Text>, rest: Str, line: Int = 1 }
+// `names` is the heading, which an empty file lacks.
+pub type Sheet { pub readonly names: List<Text>, records: Records }
+
+// `rest` is still to be read, and begins at `line`.
+type Records { rest: Str, line: Int = 1 }
 
 // A row as it's written, without its line ending. `line` is where it begins.
 pub data Record { line: Int, written: Str }
 
+// The heading is the first line that isn't empty.
 pub fn Sheet.new(text: Str) -> Sheet {
-  var heading = csv.named_reader(text, ',')
-  heading.rename_columns(name => unicode.trim(name))
-  rest = without_last_line_endings(text.trim_prefix(byte_order_mark))
-  var sheet = Sheet { names: heading.names, rest }
-
-  // The heading is the first line that isn't empty.
-  while sheet.take_record() is some(record) and record.written.is_empty() {}
-  sheet
+  var records = Records { rest: without_last_line_endings(text.trim_prefix(byte_order_mark)) }
+  heading = records.next_not_empty() else return Sheet { names: [], records }
+  Sheet { names: column_names(heading), records }
 }
 
+// Editors and exports often leave empty lines after the last row. Dropping them keeps a file of one
+// column from being refused for those, as it is for an empty line between its rows.
 fn without_last_line_endings(text: Str) -> Str {
   var kept = text
   while kept.strip_suffix("\n") is some(shorter) { kept = shorter.trim_suffix("\r") }
   kept
 }
 
+fn column_names(heading: Record) -> List<Text> {
+  cells = heading.parse()
+  names: List<Text> = cells.map(cell => Text(unicode.trim(cell)))
+
+  // Two cells of the same spaces are a repeat too, though neither leaves a name.
+  if has_repeat(names) or has_repeat(cells) {
+    fail csv.ParseError { line: heading.line, kind: :duplicate_column }
+  }
+
+  names
+}
+
+fn has_repeat(names: [Text]) -> Bool {
+  var seen = Set<Text>()
+  for name in names {
+    if not name.is_empty() and not seen.add(name) { return true }
+  }
+
+  false
+}
+
 // In a file of one column, an empty line may stand for an empty cell, so it isn't skipped.
 pub fn Sheet.next(edit self) -> Record? {
+  if @names.size == 1 { @records.next() } else { @records.next_not_empty() }
+}
+
+fn Records.next_not_empty(edit self) -> Record? {
   loop {
-    record = try @take_record()
-    if @names.size == 1 or not record.written.is_empty() { return record }
+    record = try @next()
+    if not record.written.is_empty() { return record }
   }
 }
 
 // A row ends at the first line ending that isn't in quotes.
-fn Sheet.take_record(edit self) -> Record? {
+fn Records.next(edit self) -> Record? {
   if @rest.is_empty() { return none }
   (text, line) = (@rest, @line)
   var is_quoted = false

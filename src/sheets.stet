@@ -94,15 +94,27 @@ pub fn Sheet.cells_of(self, record: Record) -> List<Text> {
   claim if succeeds { result.size == @names.size }
 
   if record.written.is_empty() { fail Slip.empty_line }
-  cells = @marked_heading(record) else record.parse()
+  Parsed { cells, is_heading } = @parse(record)
   if cells.any(cell => cell.chars.any(is_line_break)) { fail Slip.line_break }
-  if @is_heading(cells) { fail Slip.heading }
+  if is_heading { fail Slip.heading }
   if cells.size >= 2 and cells.all(cell => unicode.trim(cell).is_empty()) { fail Slip.empty_cells }
   if cells.size != @names.size {
     fail csv.ParseError { line: record.line, kind: :wrong_cell_count }
   }
 
   cells
+}
+
+data Parsed { cells: List<Text>, is_heading: Bool }
+
+// A second export may begin with a byte order mark. In any row but a heading, a mark is just text.
+fn Sheet.parse(self, record: Record) -> Parsed {
+  if record.cells_after_mark() is some(unmarked) and @is_heading(unmarked) {
+    return Parsed { cells: unmarked, is_heading: true }
+  }
+
+  cells = record.parse()
+  Parsed { is_heading: @is_heading(cells), cells }
 }
 
 fn Sheet.is_heading(self, cells: [Text]) -> Bool {
@@ -114,12 +126,11 @@ fn Sheet.is_heading(self, cells: [Text]) -> Bool {
   true
 }
 
-// Returns the row's cells if it's the heading after a byte order mark, as a second export begins.
 // The mark has to come off before the row is parsed, since a quote after it would be broken CSV.
-fn Sheet.marked_heading(self, record: Record) -> List<Text>? {
-  written = try record.written.strip_prefix(byte_order_mark)
-  cells = Record { ..record, written }.parse() catch _ { return none }
-  if @is_heading(cells) { cells } else { none }
+// Returns none if there's no mark, or if the row is broken without it too.
+fn Record.cells_after_mark(self) -> List<Text>? {
+  written = try @written.strip_prefix(byte_order_mark)
+  Record { line: @line, written }.parse() catch _ { return none }
 }
 
 fn Record.parse(self) -> List<Text> {

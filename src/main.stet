@@ -6,7 +6,8 @@ import printf
 import ./cases
 import ./drafts
 import ./report
-import ./rulebook { Rulebook }
+import ./rulebook { Rulebook, Run }
+import ./sheets { Sheet }
 import ./totals { GrandTotal }
 
 // Runs cases through linked decision tables, and shows the deciding rows and the near misses.
@@ -25,63 +26,81 @@ Options is cli.Cli {
   rules as "RULES", inputs as "NAME=VALUE", cases as "--cases FILE", total as "--total NAME"
 }
 
+// The exit codes, which the functions below return. Where more than one applies, the highest wins.
+const success: u8 = 0
+const undecided: u8 = 1
 const trouble: u8 = 2
 
-// How many cases ended each way, and whether a total was asked for and couldn't be given.
-data Tally {
-  decided: Int = 0,
-  failed: Int = 0,
-  unreadable: Int = 0,
-  has_failed_total: Bool = false,
+// How many of a file's cases ended each way.
+data Tally { decided: Int = 0, failed: Int = 0, unreadable: Int = 0 }
+
+fn Tally.count(edit self, run: Run) {
+  if run.is_decided() { @decided += 1 } else { @failed += 1 }
 }
 
 fn Tally.exit_code(self) -> u8 {
-  if @unreadable > 0 { trouble } else if @failed > 0 or @has_failed_total { 1 } else { 0 }
+  if @unreadable > 0 { trouble } else if @failed > 0 { undecided } else { success }
 }
 
-fn run_one(book: Rulebook, inputs: [Text]) -> Tally {
+fn run_cases(options: Options) -> u8 {
+  book = rulebook.load(io.read_text(options.rules.path()))
+  file = options.cases else return run_one(book, options.inputs)
+  run_file(book, file, options.total)
+}
+
+fn run_one(book: Rulebook, inputs: [Text]) -> u8 {
   run = book.run(cases.from_arguments(book, inputs))
   io.with_stdout(add => add(report.text(book, run, none)))
-  if run.is_decided() { Tally { decided: 1 } } else { Tally { failed: 1 } }
+  if run.is_decided() { success } else { undecided }
 }
 
-// A row that can't be read as a case is reported, and the rest still run.
-fn run_file(book: Rulebook, file: cli.FileOrDash, total_name: Text?) -> Tally {
+fn run_file(book: Rulebook, file: cli.FileOrDash, total_name: Text?) -> u8 {
   var total = total_name.map(name => GrandTotal(book, name))
-  text = io.reader_or_stdin(file.path()).read_all().into_text()
+  text = read_cases(file)
+  tally = run_rows(book, cases.open_csv(book, text), file.text(), edit total)
+  var exit_code = tally.exit_code()
+
+  // A case that couldn't be read has no part in the total, which would then mislead.
+  if total is some(finished) and tally.unreadable == 0 {
+    exit_code = max(exit_code, print_total(finished))
+  }
+
+  io.print_error("{tally.decided} decided, {tally.failed} failed, {tally.unreadable} unreadable")
+  exit_code
+}
+
+fn read_cases(file: cli.FileOrDash) -> Text {
+  io.reader_or_stdin(file.path()).read_all().into_text()
     else fail cases.CaseError { message: "{file.text()}: it isn't UTF-8 text" }
-  var sheet = cases.open_csv(book, text), tally = Tally {}
+}
+
+// Prints each case's report as it runs. A row that can't be read as a case is reported, and the
+// rest still run.
+fn run_rows(book: Rulebook, take sheet: Sheet, file_name: Str, edit total: GrandTotal?) -> Tally {
+  var tally = Tally {}
   io.with_stdout(
     add => while sheet.next() is some(record) {
       case = cases.from_row(book, sheet, record) catch cases.CaseError(e) {
-        complain("{file.text()}:{record.line}: {e.message}")
+        complain("{file_name}:{record.line}: {e.message}")
         tally.unreadable += 1
         continue
       }
 
       run = book.run(case.facts)
-      if run.is_decided() { tally.decided += 1 } else { tally.failed += 1 }
+      tally.count(run)
       if edit total is some(so_far) { so_far.add(run.facts) }
       add(report.text(book, run, case.name))
       add("\n")
     }
   )
 
-  // A case that couldn't be read has no part in the sum, which would then mislead.
-  if total is some(finished) and tally.unreadable == 0 {
-    outcome = finished.outcome()
-    tally.has_failed_total = outcome is not :amount(_)
-    io.with_stdout(add => add(report.total_line(finished.name, outcome)))
-  }
-
-  io.print_error("{tally.decided} decided, {tally.failed} failed, {tally.unreadable} unreadable")
   tally
 }
 
-fn run_cases(options: Options) -> Tally {
-  book = rulebook.load(io.read_text(options.rules.path()))
-  file = options.cases else return run_one(book, options.inputs)
-  run_file(book, file, options.total)
+fn print_total(total: GrandTotal) -> u8 {
+  outcome = total.outcome()
+  io.with_stdout(add => add(report.total_line(total.name, outcome)))
+  if outcome is :amount(_) { success } else { undecided }
 }
 
 fn complain(message: Str) {
@@ -99,10 +118,10 @@ fn main() -> u8 {
   options = cli.read<Options>("decide", reject_repeats: true, prints_help: false) catch e {
     if e.reason is not :help { return cli.report(e) }
     print_help(e.help)
-    return 0
+    return success
   }
 
-  tally = run_cases(options) catch failure {
+  run_cases(options) catch failure {
     complain(match failure {
       drafts.RulesError(e) => "{options.rules.text()}:{e.line}: {e.message}"
       cases.CaseError(e) => e.message
@@ -111,8 +130,6 @@ fn main() -> u8 {
       io.Error(e) => "{e.unquoted()}"
     })
 
-    return trouble
+    trouble
   }
-
-  tally.exit_code()
 }

@@ -7,6 +7,7 @@ import ./combining { Combination }
 import ./line_breaks { is_line_break }
 import ./numbers { Number }
 import ./policies { Policy }
+import ./tables { Output }
 import ./values { Field, Kind }
 
 pub data Draft { inputs: List<Input> = [], tables: List<DraftTable> = [] }
@@ -26,12 +27,10 @@ pub spec fn DraftTable.tested_names(self) -> [Text] {
 }
 
 pub spec fn DraftTable.output_names(self) -> [Text] {
-  if @heading is some(heading) { heading.outputs.map(output => output.field.name) } else { [] }
+  if @heading is some(heading) { heading.outputs.map(output => output.name) } else { [] }
 }
 
-pub data Heading { line: Int, tested: List<Text>, outputs: List<OutputColumn> }
-
-pub data OutputColumn { field: Field, combination: Combination }
+pub data Heading { line: Int, tested: List<Text>, outputs: List<Output> }
 
 // The cells on each side of the row's `||`.
 pub data DraftRow { line: Int, tests: List<Text>, outputs: List<Text> }
@@ -144,7 +143,7 @@ fn read_input(edit scanner: Scanner) -> Field {
 }
 
 // Reads `fee: number`, or in a table that combines its rows, `fee: sum of number`.
-fn parse_output(cell: Str, policy: Policy) -> OutputColumn {
+fn parse_output(cell: Str, policy: Policy) -> Output {
   var scanner = scan.new(cell)
   name = read_field_label(edit scanner)
   combination = read_combination(edit scanner)
@@ -164,8 +163,7 @@ fn parse_output(cell: Str, policy: Policy) -> OutputColumn {
     fail mistake("only numbers and dates have a {combination.name}")
   }
 
-  field = Field { name, kind, shape: if combination == :list { :list } else { :plain } }
-  OutputColumn { field, combination }
+  Output { name, kind, combination }
 }
 
 fn read_combination(edit scanner: Scanner) -> Combination {

@@ -22,8 +22,10 @@ test "declarations, a heading and a row" {
     Input { line: 3, field: Field { name: "coupon", kind: :text, shape: :optional } },
   ]
 
-  fee = OutputColumn { field: Field { name: "fee", kind: :number }, combination: :sum }
-  why = OutputColumn { field: Field { name: "why", kind: :text, shape: :list }, combination: :list }
+  fee = Output { name: "fee", kind: :number, combination: :sum }
+  why = Output { name: "why", kind: :text, combination: :list }
+  expect fee.field() == Field { name: "fee", kind: :number }
+  expect why.field() == Field { name: "why", kind: :text, shape: :list }
   expect draft.tables == [
     DraftTable {
       line: 5,

@@ -90,12 +90,16 @@ fn read_outputs(edit declared: Declarations, table: DraftTable, at: Size) -> Ent
   heading = heading_of(table)
   var entries: Entries = table.rows.map(_ => List<Entry>())
   for column, output in heading.outputs {
-    for row, edit given in entries { given.push(given_entry(table.rows[row], column, output)) }
+    field = output.field()
+    for row, edit given in entries { given.push(given_entry(table.rows[row], column, field)) }
     values = plain_values(entries, column)
     check_sum(output, values, heading.line)
-    field = narrowed(output.field, values)
     source = Source { table: at, column }
-    declare(edit declared, Declaration { line: heading.line, field, source })
+    declare(edit declared, Declaration {
+      line: heading.line,
+      field: narrowed(field, values),
+      source,
+    })
   }
 
   entries
@@ -143,17 +147,17 @@ fn plain_values(entries: Entries, column: Size) -> List<Value> {
   entries.filter_map(given => if given[column] is :value(value) { some(value) } else { none })
 }
 
-fn check_sum(output: OutputColumn, given: [Value], line: Int) {
+fn check_sum(output: Output, given: [Value], line: Int) {
   if output.combination != :sum { return }
   amounts = given.filter_map(value => if value is :number(amount) { some(amount) } else { none })
   if not numbers.can_be_totaled(amounts) {
-    message = "{output.field.name} could add up to more than {numbers.max_digits} digits"
+    message = "{output.name} could add up to more than {numbers.max_digits} digits"
     fail RulesError { line, message }
   }
 }
 
-fn given_entry(row: DraftRow, column: Size, output: OutputColumn) -> Entry {
-  parse_entry(row.outputs[column], output.field) catch e {
+fn given_entry(row: DraftRow, column: Size, field: Field) -> Entry {
+  parse_entry(row.outputs[column], field) catch e {
     fail RulesError { line: row.line, message: e.message }
   }
 }
@@ -168,7 +172,7 @@ fn parse_entry(cell: Str, field: Field) -> Entry {
 }
 
 // A text output can only be what its rows give, so a misspelled test of it can be refused.
-fn narrowed(field: Field, given: [Value]) -> Field {
+fn narrowed(take field: Field, given: [Value]) -> Field {
   if field.kind is not :text { return field }
   Field { ..field, kind: :choice(Set.of(given.map(value => "{value}"))) }
 }
@@ -206,13 +210,13 @@ fn build_table(drafted: DraftTable, take entries: Entries, declared: Declaration
   }
 
   used = heading.tested + built.flat_map(row => row.operands())
-  outputs = heading.outputs.map(each => Output {
-    name: each.field.name,
-    combination: each.combination,
-    is_numeric: each.field.kind is :number,
-  })
+  table = Table {
+    name: drafted.name,
+    policy: drafted.policy,
+    outputs: heading.outputs,
+    rows: built,
+  }
 
-  table = Table { name: drafted.name, policy: drafted.policy, outputs, rows: built }
   BuiltTable { line: drafted.line, table, used }
 }
 
@@ -261,8 +265,7 @@ fn read_conditions(row: DraftRow, tested: [Field]) -> List<Condition> {
 fn check_operands(table: Table, declared: Declarations) {
   for row in table.rows {
     for name in row.operands() {
-      field = look_up(declared, name, row.line).field
-      if field.kind is not :number or field.shape == :list {
+      if not look_up(declared, name, row.line).field.is_single_number() {
         message = "a formula can't use {name}, since it isn't a single number"
         fail RulesError { line: row.line, message }
       }

@@ -4,7 +4,7 @@ part linking
 import graph
 import ./cells
 import ./conditions { Fact }
-import ./drafts { Draft, DraftRow, DraftTable, Heading, OutputColumn, RulesError }
+import ./drafts { Draft, DraftRow, DraftTable, Heading, RulesError }
 import ./formulas
 import ./numbers
 import ./rows { Condition, Entry, Facts, Row }

@@ -3,10 +3,15 @@ import ./combining { Combination }
 import ./conditions { Fact }
 import ./policies { Fault, Policy, Verdict }
 import ./rows { Facts, Row, Standing }
-import ./values { Value }
+import ./values { Field, Kind, Value }
 
-// `is_numeric` says whether the rows give numbers, even if those are combined into a list.
-pub data Output { name: Text, combination: Combination, is_numeric: Bool }
+// `kind` is that of each row's value, even if those are combined into a list.
+pub data Output { name: Text, kind: Kind, combination: Combination }
+
+// What another table, or a total, sees of it.
+pub fn Output.field(self) -> Field {
+  Field { name: @name, kind: @kind, shape: if @combination == :list { :list } else { :plain } }
+}
 
 pub data Table { name: Text, policy: Policy, outputs: List<Output>, rows: List<Row> }
 

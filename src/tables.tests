@@ -6,7 +6,7 @@ fn fees(policy: Policy, combination: Combination) -> Table {
   Table {
     name: "fees",
     policy,
-    outputs: [Output { name: "fee", combination, is_numeric: true }],
+    outputs: [Output { name: "fee", kind: :number, combination }],
     rows: [row_for("heavy", "5"), row_for("fragile", "2.50")],
   }
 }
@@ -44,7 +44,7 @@ test "no rows have a sum, but no min or max" {
 
 test "each output combines its own column, and one that needs a row fails the whole table" {
   var table = fees(:all, :sum)
-  table.outputs.push(Output { name: "days", combination: :max, is_numeric: true })
+  table.outputs.push(Output { name: "days", kind: :number, combination: :max })
   table.rows[0].outputs.push(:value(number_value("3")))
   table.rows[1].outputs.push(:value(number_value("4")))
   expect table.decide(parcel(true, true)).outcomes == [number_fact("7.50"), number_fact("4")]

@@ -37,7 +37,7 @@ pub fn GrandTotal.new(book: Rulebook, name: Str) -> GrandTotal {
   claim if succeeds { result.name == name and result.counted.is_empty() }
   claim succeeds == any table in book.tables {
     any output in table.outputs {
-      output.name == name and output.is_numeric and output.combination != :list
+      output.name == name and output.kind is :number and output.combination != :list
     }
   }
 
@@ -52,8 +52,9 @@ fn refusal(book: Rulebook, name: Str) -> Str? {
   if book.inputs.has(name) { return "it's an input, and not a table's output" }
   for table in book.tables {
     output = table.outputs.first_where(each => each.name == name) else continue
-    if output.combination == :list { return "it's a list" }
-    return if output.is_numeric { none } else { "it isn't a number" }
+    field = output.field()
+    if field.is_single_number() { return none }
+    return if field.shape == :list { "it's a list" } else { "it isn't a number" }
   }
 
   "no table has that output"

@@ -72,6 +72,9 @@ pub type Shape = plain | optional | list
 // An input or an output.
 pub data Field { name: Text, kind: Kind, shape: Shape = :plain }
 
+// Whether a formula can use it. A total needs the same of an output.
+pub fn Field.is_single_number(self) -> Bool { @kind is :number and @shape != :list }
+
 // Says why `Kind.parse` refused this text.
 pub fn Field.refusal(self, text: Str) -> Text {
   "{@name} has to be {@kind.description()}, but got `{text}`"

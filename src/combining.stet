@@ -1,6 +1,6 @@
 // How the values that the deciding rows give for one output become its outcome.
 import ./conditions { Fact }
-import ./numbers { Number, Total }
+import ./numbers { Number, RunningSum }
 import ./values { Value }
 
 // `only` is for a table in which just one row decides.
@@ -17,7 +17,7 @@ pub fn Combination.combine(self, given: [Value]) -> Fact? {
 
   match self {
     :only => :one(given[0])
-    :sum => :one(:number(try total_of(given)))
+    :sum => :one(:number(try sum_of(given)))
     :min => :one(given.min_by(position_of) else panic("a row applies"))
     :max => :one(given.max_by(position_of) else panic("a row applies"))
     :list => :many(copy given)
@@ -29,9 +29,9 @@ pub spec fn Combination.gives(self, given: [Value], outcome: Fact) -> Bool {
   match self {
     :only => outcome is :one(value) and given.size > 0 and value == given[0]
     :list => outcome is :many(items) and items == given
-    :sum => outcome is :one(:number(total))
-      and total.units == given.sum(value => exact_position(value))
-      and total.places == most_places(given)
+    :sum => outcome is :one(:number(sum))
+      and sum.units == given.sum(value => exact_position(value))
+      and sum.places == most_places(given)
     :min => outcome is :one(least)
       and is_first_of_its_equals(given, least)
       and every value in given { exact_position(least) <= exact_position(value) }
@@ -64,7 +64,7 @@ pub proof fn outcome_is_unique(
   claim first == second
 }
 
-// Only the final total counts, and not those on the way to it.
+// Only the final sum counts, and not those on the way to it.
 pub spec fn Combination.overflows(self, given: [Value]) -> Bool {
   self == :sum and not numbers.has_room_for(given.sum(value => exact_position(value)))
 }
@@ -75,14 +75,14 @@ fn position_of(value: Value) -> i128 {
   value.position() else panic("only numbers and dates have a min or a max")
 }
 
-fn total_of(given: [Value]) -> Number? {
-  var total = Total()
+fn sum_of(given: [Value]) -> Number? {
+  var sum = RunningSum()
   for at, value in given {
-    invariant total.units() == given[..at].sum(each => exact_position(each))
+    invariant sum.units() == given[..at].sum(each => exact_position(each))
 
     :number(amount) = value else panic("only numbers have a sum")
-    total.add(amount)
+    sum.add(amount)
   }
 
-  total.to_number()
+  sum.to_number()
 }

@@ -150,7 +150,7 @@ fn plain_values(entries: Entries, column: Size) -> List<Value> {
 fn check_sum(output: Output, given: [Value], line: Int) {
   if output.combination != :sum { return }
   amounts = given.filter_map(value => if value is :number(amount) { some(amount) } else { none })
-  if not numbers.can_be_totaled(amounts) {
+  if not numbers.can_be_summed(amounts) {
     message = "{output.name} could add up to more than {numbers.max_digits} digits"
     fail RulesError { line, message }
   }

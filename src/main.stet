@@ -8,7 +8,7 @@ import ./drafts
 import ./report
 import ./rulebook { Rulebook, Run }
 import ./sheets { Sheet }
-import ./totals { GrandTotal }
+import ./totals { RunningTotal }
 
 // Runs cases through linked decision tables, and shows the deciding rows and the near misses.
 // Exits with 0 if every table decided, 1 if one couldn't or the total can't be given, and 2 for a
@@ -55,7 +55,7 @@ fn run_one(book: Rulebook, inputs: [Text]) -> u8 {
 }
 
 fn run_file(book: Rulebook, file: cli.FileOrDash, total_name: Text?) -> u8 {
-  var total = total_name.map(name => GrandTotal(book, name))
+  var total = total_name.map(name => RunningTotal(book, name))
   text = read_cases(file)
   tally = run_rows(book, cases.open_csv(book, text), file.text(), edit total)
   var exit_code = tally.exit_code()
@@ -76,7 +76,7 @@ fn read_cases(file: cli.FileOrDash) -> Text {
 
 // Prints each case's report as it runs. A row that can't be read as a case is reported, and the
 // rest still run.
-fn run_rows(book: Rulebook, take sheet: Sheet, file_name: Str, edit total: GrandTotal?) -> Tally {
+fn run_rows(book: Rulebook, take sheet: Sheet, file_name: Str, edit total: RunningTotal?) -> Tally {
   var tally = Tally {}
   io.with_stdout(
     add => while sheet.next() is some(record) {
@@ -97,10 +97,10 @@ fn run_rows(book: Rulebook, take sheet: Sheet, file_name: Str, edit total: Grand
   tally
 }
 
-fn print_total(total: GrandTotal) -> u8 {
-  outcome = total.outcome()
-  io.with_stdout(add => add(report.total_line(total.name, outcome)))
-  if outcome is :amount(_) { success } else { undecided }
+fn print_total(finished: RunningTotal) -> u8 {
+  total = finished.total()
+  io.with_stdout(add => add(report.total_line(finished.name, total)))
+  if total is :amount(_) { success } else { undecided }
 }
 
 fn complain(message: Str) {

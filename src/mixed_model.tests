@@ -34,7 +34,7 @@ fn accepts(cell: Cell, column: Column, known: Known) -> Bool? {
   not is_blank and is_among != cell.is_negated
 }
 
-fn total(terms: [Sample]) -> Sample {
+fn sum_of(terms: [Sample]) -> Sample {
   var rank: i128 = 0, places = 0
   for term in terms {
     rank += term.rank
@@ -55,7 +55,7 @@ fn number(rank: i128, places: Int) -> Sample {
 // Of equal values, such as 0.3 and 0.300, a minimum or a maximum is the first.
 fn combined(form: Form, given: [Sample]) -> List<Sample> {
   match form {
-    :sum => [total(given)]
+    :sum => [sum_of(given)]
     :min => copy given.filter(value => given.all(other => value.rank <= other.rank))[..1]
     :max => copy given.filter(value => given.all(other => value.rank >= other.rank))[..1]
     else => copy given
@@ -250,7 +250,7 @@ pub fn predict_total(name: Str, predictions: [Prediction]) -> Text {
     return "Total: FAILED, {name} is missing in {lacking} case{if lacking > 1 { "s" } else { "" }}\n"
   }
 
-  sum = total(amounts).shown
+  sum = sum_of(amounts).shown
   if sum.trim_prefix("-").cut('.').0.size > 18 {
     return "Total: FAILED, {name} has too many digits\n"
   }

@@ -98,16 +98,16 @@ pub fn Number.plus(self, other: Number) -> Number {
   Number { units: @units + other.units, places: max(@places, other.places) }
 }
 
-// A running sum, which may have too many digits on the way to one that doesn't.
-pub type Total { carried: Int, rest: Number }
+// A sum may have too many digits on the way to one that doesn't.
+pub type RunningSum { carried: Int, rest: Number }
   claim has_room_for(@rest.units)
 
-pub spec fn Total.units(self) -> Int { @carried * 10.power(36) + @rest.units }
-pub spec fn Total.places(self) -> Int { @rest.places }
+pub spec fn RunningSum.units(self) -> Int { @carried * 10.power(36) + @rest.units }
+pub spec fn RunningSum.places(self) -> Int { @rest.places }
 
-pub fn Total.new() -> Total { Total { carried: 0, rest: Number.zero() } }
+pub fn RunningSum.new() -> RunningSum { RunningSum { carried: 0, rest: Number.zero() } }
 
-pub fn Total.add(edit self, amount: Number) {
+pub fn RunningSum.add(edit self, amount: Number) {
   claim @units() == (old self).units() + amount.units
   claim @places() == max((old self).places(), amount.places)
 
@@ -119,7 +119,7 @@ pub fn Total.add(edit self, amount: Number) {
 }
 
 // Returns none for too many digits.
-pub fn Total.to_number(self) -> Number? {
+pub fn RunningSum.to_number(self) -> Number? {
   claim (result is not none) == has_room_for(@units())
   claim if result is some(number) { number.units == @units() and number.places == @places() }
 
@@ -133,8 +133,8 @@ pub spec fn has_room_for(units: Int) -> Bool { max(units, -units) < 10.power(36)
 
 fn is_in_range(units: i128) -> Bool { -too_many_units < units < too_many_units }
 
-// Whether the total of any of these numbers, in any order, has at most `max_digits` whole digits.
-pub fn can_be_totaled(amounts: [Number]) -> Bool {
+// Whether the sum of any of these numbers, in any order, has at most `max_digits` whole digits.
+pub fn can_be_summed(amounts: [Number]) -> Bool {
   var gains: i128 = 0, losses: i128 = 0
   for amount in amounts {
     if amount.units < 0 { losses -= amount.units } else { gains += amount.units }

@@ -37,9 +37,9 @@ test "a sum is exact, and has the places of its longest term" {
 }
 
 test "amounts that could add up to too many digits are noticed" {
-  expect can_be_totaled([number(largest), number("-{largest}")])
-  expect not can_be_totaled([number(largest), number("-5"), number("1")])
-  expect not can_be_totaled([number("-{largest}"), number("-1")])
+  expect can_be_summed([number(largest), number("-{largest}")])
+  expect not can_be_summed([number(largest), number("-5"), number("1")])
+  expect not can_be_summed([number("-{largest}"), number("-1")])
 }
 
 test "a number gets more places than were asked for only if it needs them" {
@@ -47,18 +47,18 @@ test "a number gets more places than were asked for only if it needs them" {
   expect Number.from_units(number(text).units, 2) == number(expected)
 }
 
-fn total_of(amounts: [Text]) -> Number? {
-  var total = Total()
-  for amount in amounts { total.add(number(amount)) }
-  total.to_number()
+fn sum_of(amounts: [Text]) -> Number? {
+  var sum = RunningSum()
+  for amount in amounts { sum.add(number(amount)) }
+  sum.to_number()
 }
 
-test "only the final total has to fit" {
+test "only the final sum has to fit" {
   (up, down) = each(("", "-"), ("-", ""))
   rise = List.filled(500, up + largest)
   fall = List.filled(499, down + largest)
-  expect total_of(rise + fall) == number(up + largest)
-  expect total_of(rise + fall + [up + "0.000000000000000001"]) is none
-  expect total_of([up + largest, up + "1", down + "1"]) == number(up + largest)
-  expect total_of(rise) is none
+  expect sum_of(rise + fall) == number(up + largest)
+  expect sum_of(rise + fall + [up + "0.000000000000000001"]) is none
+  expect sum_of([up + largest, up + "1", down + "1"]) == number(up + largest)
+  expect sum_of(rise) is none
 }

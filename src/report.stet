@@ -5,7 +5,7 @@ import ./findings { Finding, Role }
 import ./rows { Entry, Facts, Row }
 import ./rulebook { Rulebook, Run }
 import ./tables { Decision, Table }
-import ./totals { Outcome }
+import ./totals { Total }
 import ./values { Value }
 
 pub fn text(book: Rulebook, run: Run, case_name: Str?) -> Text {
@@ -30,9 +30,9 @@ pub fn text(book: Rulebook, run: Run, case_name: Str?) -> Text {
   report
 }
 
-pub fn total_line(name: Str, outcome: Outcome) -> Text {
-  match outcome {
-    :amount(sum) => "Total: {name} = {sum}\n"
+pub fn total_line(name: Str, total: Total) -> Text {
+  match total {
+    :amount(amount) => "Total: {name} = {amount}\n"
     :missing_in(count) => "Total: FAILED, {name} is missing in {count.with_noun("case", "cases")}\n"
     :too_many_digits => "Total: FAILED, {name} has too many digits\n"
   }

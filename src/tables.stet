@@ -171,8 +171,9 @@ proof fn chosen_rows_settle_it(
 fn Table.verdict(self, standings: [Standing]) -> Verdict {
   // It's the policy's choice, except that only sums and lists can be decided by no rows.
   spec choice = @policy.choose(standings)
-  spec has_only_totals = every output in @outputs { output.combination is :sum | :list }
-  claim result == if choice == :decided([]) and not has_only_totals { :no_match } else { choice }
+  spec has_only_sums_and_lists = every output in @outputs { output.combination is :sum | :list }
+  claim result
+    == if choice == :decided([]) and not has_only_sums_and_lists { :no_match } else { choice }
 
   // No row decides unless it applies, and "no row applies" means that every row has missed.
   claim if result is :decided(chosen) {

@@ -1,5 +1,5 @@
 // Adds up one number output over many cases.
-import ./numbers { Number, Total }
+import ./numbers { Number, RunningSum }
 import ./rows { Facts }
 import ./rulebook { Rulebook }
 
@@ -8,9 +8,9 @@ pub data NameError { message: Text }
 
 // `missing` counts the cases that have no amount, because the output's table failed. `counted` has
 // each case's amount, for the proofs alone.
-pub type GrandTotal {
+pub type RunningTotal {
   pub readonly name: Text,
-  sum: Total = Total(),
+  sum: RunningSum = RunningSum(),
   missing: Int = 0,
   counted: ProofOnly<List<Number?>> = proof_only([]),
 }
@@ -31,9 +31,9 @@ spec fn amount_in(facts: Facts, name: Str) -> Number? {
   if facts.get(name) is some(:one(:number(amount))) { amount } else { none }
 }
 
-pub type Outcome = amount(Number) | missing_in(Int) | too_many_digits
+pub type Total = amount(Number) | missing_in(Int) | too_many_digits
 
-pub fn GrandTotal.new(book: Rulebook, name: Str) -> GrandTotal {
+pub fn RunningTotal.new(book: Rulebook, name: Str) -> RunningTotal {
   claim if succeeds { result.name == name and result.counted.is_empty() }
   claim succeeds == any table in book.tables {
     any output in table.outputs {
@@ -45,7 +45,7 @@ pub fn GrandTotal.new(book: Rulebook, name: Str) -> GrandTotal {
     fail NameError { message: "can't total `{name}`, since {reason}" }
   }
 
-  GrandTotal { name }
+  RunningTotal { name }
 }
 
 fn refusal(book: Rulebook, name: Str) -> Str? {
@@ -61,7 +61,7 @@ fn refusal(book: Rulebook, name: Str) -> Str? {
 }
 
 // Counts a case, given the facts at the end of its run.
-pub fn GrandTotal.add(edit self, facts: Facts) {
+pub fn RunningTotal.add(edit self, facts: Facts) {
   claim @name == old @name and @counted == old @counted + [amount_in(facts, @name)]
 
   @counted = proof_only(@counted + [amount_in(facts, @name)])
@@ -73,13 +73,13 @@ pub fn GrandTotal.add(edit self, facts: Facts) {
 }
 
 // A sum of just the other cases would count a missing amount as zero, so none is given.
-pub fn GrandTotal.outcome(self) -> Outcome {
+pub fn RunningTotal.total(self) -> Total {
   spec is_complete = every amount in @counted { amount is not none }
   claim match result {
-    :amount(total) => is_complete
-      and numbers.has_room_for(total.units)
-      and total.units == exact_sum(@counted)
-      and total.places == most_places(@counted)
+    :amount(number) => is_complete
+      and numbers.has_room_for(number.units)
+      and number.units == exact_sum(@counted)
+      and number.places == most_places(@counted)
     :missing_in(count) => not is_complete and count == @counted.count(amount => amount is none)
     :too_many_digits => is_complete and not numbers.has_room_for(exact_sum(@counted))
   }
@@ -89,9 +89,9 @@ pub fn GrandTotal.outcome(self) -> Outcome {
 }
 
 // The same amounts in any order give the same total, down to its places, or the same failure.
-pub proof fn order_never_matters(first: GrandTotal, second: GrandTotal) {
+pub proof fn order_never_matters(first: RunningTotal, second: RunningTotal) {
   require is_permutation(first.counted, second.counted)
-  claim first.outcome() == second.outcome()
+  claim first.total() == second.total()
 }
 
 // If I get a total while some cases lack inputs, I'd get the same one whatever those inputs were.
@@ -99,13 +99,13 @@ pub proof fn missing_inputs_never_matter(
   book: Rulebook,
   partial: [Facts],
   fuller: [Facts],
-  earlier: GrandTotal,
-  later: GrandTotal,
+  earlier: RunningTotal,
+  later: RunningTotal,
 ) {
   require earlier.name == later.name
   require earlier.is_over(book, partial), later.is_over(book, fuller), partial.size == fuller.size
   require every at, inputs in partial { rows.fills_in(inputs, fuller[at]) }
-  claim if earlier.outcome() is :amount(_) { later.outcome() == earlier.outcome() }
+  claim if earlier.total() is :amount(_) { later.total() == earlier.total() }
 
   prove every at, amount in earlier.counted {
     if amount is not none { later.counted[at] == amount }
@@ -115,7 +115,7 @@ pub proof fn missing_inputs_never_matter(
 }
 
 // Whether this has counted the runs of just these cases.
-spec fn GrandTotal.is_over(self, book: Rulebook, cases: [Facts]) -> Bool {
+spec fn RunningTotal.is_over(self, book: Rulebook, cases: [Facts]) -> Bool {
   @counted.size == cases.size and every at, inputs in cases {
     book.are_inputs(inputs)
       and book.run(inputs) returns _

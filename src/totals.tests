@@ -25,21 +25,21 @@ const every_output = """
   || 1 | 2027-01-31 |
   """
 
-fn amount(text: Str) -> Outcome { :amount(number(text)) }
+fn amount(text: Str) -> Total { :amount(number(text)) }
 
 // The total of `due`, with a case for each amount. An empty one is missing.
-fn total_of(amounts: [Str]) -> Outcome {
+fn total_of(amounts: [Str]) -> Total {
   book = rulebook.load(every_output)
-  var total = GrandTotal(book, "due")
+  var running = RunningTotal(book, "due")
   for each in amounts {
-    total.add(book.run(cases.from_arguments(book, ["amount={each}"])).facts)
+    running.add(book.run(cases.from_arguments(book, ["amount={each}"])).facts)
   }
 
-  total.outcome()
+  running.total()
 }
 
 test "a number output can be totaled, under any policy" {
-  expect GrandTotal(rulebook.load(every_output), each("due", "fee", "sum", "low", "high")).outcome()
+  expect RunningTotal(rulebook.load(every_output), each("due", "fee", "sum", "low", "high")).total()
     == amount("0")
 }
 
@@ -50,7 +50,7 @@ test "any other name is refused" {
     (each("day", "is_paid", "note", "grade", "last"), "it isn't a number"),
     (each("ledger", "Due", "due ", ""), "no table has that output"),
   )
-  expect GrandTotal(rulebook.load(every_output), name) fails NameError {
+  expect RunningTotal(rulebook.load(every_output), name) fails NameError {
     message: "can't total `{name}`, since {reason}",
   }
 }

@@ -71,7 +71,7 @@ awk 'BEGIN {
   for (i = 0; i <= 100000; i++) print (i <= 50000 ? "|| = x |" : "|| = 0 - x |")
 }' > swing.rules
 "$PROGRAM" swing.rules x=$largest > out
-expect_equal "the final total" "$(sed -n 2p out)" "  swing (all): y = $largest"
+expect_equal "the final sum" "$(sed -n 2p out)" "  swing (all): y = $largest"
 
 # Formulas of 1,000 characters: the deepest, and the one with the most digits.
 awk 'BEGIN {

@@ -2,12 +2,8 @@
 import scan { Scanner }
 import unicode
 import ./conditions { Edge, Pattern, Range, Test }
+import ./mistakes { Mistake, mistake }
 import ./values { Field, Kind, Value }
-
-// Something wrong in a line of the rules, in words for their author.
-pub data Mistake { message: Text }
-
-pub fn mistake(take message: Text) -> Mistake { Mistake { message } }
 
 // Returns none for `-`, which accepts anything.
 pub fn parse_test(cell: Str, field: Field) -> Test? {

@@ -1,6 +1,7 @@
 import server/scenarios { CommandResult }
 import ./conditions { Fact }
 import ./main { refused, run_rules }
+import ./mistakes { Mistake }
 
 const weight = Field { name: "weight", kind: :number }
 const city = Field { name: "city", kind: :text }

@@ -2,9 +2,10 @@
 // a column may test an output that's declared further down.
 import scan { Scanner }
 import unicode
-import ./cells { eat_keyword, expect_end, mistake }
+import ./cells { eat_keyword, expect_end }
 import ./combining { Combination }
 import ./line_breaks { is_line_break }
+import ./mistakes { mistake, on_line }
 import ./numbers { Number }
 import ./policies { Policy }
 import ./tables { Output }
@@ -35,15 +36,11 @@ pub data Heading { line: Int, tested: List<Text>, outputs: List<Output> }
 // The cells on each side of the row's `||`.
 pub data DraftRow { line: Int, tests: List<Text>, outputs: List<Text> }
 
-pub data RulesError { line: Int, message: Text }
-
 pub fn parse(text: Str) -> Draft {
   var draft = Draft {}
   for index, content in text.trim_prefix("\u{feff}").lines() {
     line = index + 1
-    draft.add_line(line, statement_in(content)) catch e {
-      fail RulesError { line, message: e.message }
-    }
+    on_line(line, () => draft.add_line(line, statement_in(content)))
   }
 
   draft

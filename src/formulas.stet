@@ -1,7 +1,8 @@
 // Reads a cell such as `= 4.50 + 0.35 * weight`.
 import scan { Scanner }
-import ./cells { mistake, read_word, unexpected }
+import ./cells { read_word, unexpected }
 import ./fractions { Operator, Rounding, Step }
+import ./mistakes { mistake }
 import ./numbers { Number, Places }
 import ./terms { Term }
 

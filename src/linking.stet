@@ -91,7 +91,10 @@ fn read_outputs(edit declared: Declarations, table: DraftTable, at: Size) -> Ent
   var entries: Entries = table.rows.map(_ => List<Entry>())
   for column, output in heading.outputs {
     field = output.field()
-    for row, edit given in entries { given.push(given_entry(table.rows[row], column, field)) }
+    for index, row in table.rows {
+      entries[index].push(on_line(row.line, () => parse_entry(row.outputs[column], field)))
+    }
+
     values = plain_values(entries, column)
     check_sum(output, values, heading.line)
     source = Source { table: at, column }
@@ -156,16 +159,10 @@ fn check_sum(output: Output, given: [Value], line: Int) {
   }
 }
 
-fn given_entry(row: DraftRow, column: Size, field: Field) -> Entry {
-  parse_entry(row.outputs[column], field) catch e {
-    fail RulesError { line: row.line, message: e.message }
-  }
-}
-
 fn parse_entry(cell: Str, field: Field) -> Entry {
   if not cell.starts_with("=") { return :value(cells.parse_value(cell, field)) }
   if field.kind is not :number {
-    fail cells.mistake("only a number can have a formula, and {field.name} isn't one")
+    fail mistake("only a number can have a formula, and {field.name} isn't one")
   }
 
   :formula(Box.of(formulas.parse(cell)))
@@ -249,10 +246,7 @@ fn read_conditions(row: DraftRow, tested: [Field]) -> List<Condition> {
   var conditions = List<Condition>()
   for column, field in tested {
     written = row.tests[column]
-    parsed = cells.parse_test(written, field) catch e {
-      fail RulesError { line: row.line, message: e.message }
-    }
-
+    parsed = on_line(row.line, () => cells.parse_test(written, field))
     if parsed is some(test) {
       conditions.push(Condition { name: field.name, test, written })
     }

@@ -4,7 +4,7 @@ import csv
 import io
 import printf
 import ./cases
-import ./drafts
+import ./mistakes
 import ./report
 import ./rulebook { Rulebook, Run }
 import ./sheets { Sheet }
@@ -123,7 +123,7 @@ fn main() -> u8 {
 
   run_cases(options) catch failure {
     complain(match failure {
-      drafts.RulesError(e) => "{options.rules.text()}:{e.line}: {e.message}"
+      mistakes.RulesError(e) => "{options.rules.text()}:{e.line}: {e.message}"
       cases.CaseError(e) => e.message
       totals.NameError(e) => e.message
       csv.ParseError(e) => "line {e.line} of the cases: {e.kind.message()}"

@@ -4,8 +4,9 @@ part linking
 import graph
 import ./cells
 import ./conditions { Fact }
-import ./drafts { Draft, DraftRow, DraftTable, Heading, RulesError }
+import ./drafts { Draft, DraftRow, DraftTable, Heading }
 import ./formulas
+import ./mistakes { RulesError, mistake, on_line }
 import ./numbers
 import ./rows { Condition, Entry, Facts, Row }
 import ./tables { Decision, Output, Table }

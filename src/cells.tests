@@ -4,7 +4,7 @@ import ./main { refused, run_rules }
 import ./mistakes { Mistake }
 
 const weight = Field { name: "weight", kind: :number }
-const city = Field { name: "city", kind: :text }
+pub const city = Field { name: "city", kind: :text }
 
 // Returns those of the candidates, which have spaces between them, that pass the cell's test.
 fn passing(cell: Str, field: Field, candidates: Str) -> Text {
@@ -205,29 +205,4 @@ test "the end of a cell is never dropped" {
   expect refusal(`"New York`, city) == "a quote isn't closed"
   expect parse_value(each("New York", "Oslo, Bergen"), city) fails Mistake { .. }
   expect parse_value(each("1,000", "5 + 2", "1..5"), weight) fails Mistake { .. }
-}
-
-// Every character beyond ASCII in these general categories.
-fn characters_in(categories: [Str]) -> List<Char> {
-  var found = List<Char>()
-  for category in categories {
-    ranges = unicode.category_ranges(category) else panic("that's a category")
-    for at in 0..ranges.size by 2 {
-      for code in max(ranges[at], 0x80)..=ranges[at + 1] {
-        found.push(Char.of(u32(code)) else panic("that's a character"))
-      }
-    }
-  }
-
-  found
-}
-
-test "in any script, text needs quotes for a space or a symbol, but not for a word" {
-  for c in characters_in(["L", "Mn", "Mc", "Nd"]) {
-    expect parse_value("a{c}b", city) == :text("a{c}b")
-  }
-
-  for c in characters_in(["Z", "S", "P", "Cc", "Cf"]) {
-    expect parse_value("a{c}b", city) fails Mistake { .. }
-  }
 }

@@ -2,7 +2,6 @@
 // a column may test an output that's declared further down.
 import scan { Scanner }
 import unicode
-import ./cells { eat_keyword, expect_end }
 import ./combining { Combination }
 import ./line_breaks { is_line_break }
 import ./mistakes { mistake, on_line }
@@ -10,6 +9,7 @@ import ./numbers { Number }
 import ./policies { Policy }
 import ./tables { Output }
 import ./values { Field, Kind }
+import ./words { eat_keyword, expect_end }
 
 pub data Draft { inputs: List<Input> = [], tables: List<DraftTable> = [] }
 
@@ -85,7 +85,7 @@ fn Draft.add_line(edit self, line: Int, content: Str) {
     @inputs.push(Input { line, field: read_input(edit scanner) })
   } else if eat_keyword(edit scanner, "table") {
     name = read_label(edit scanner)
-    policy = Policy.from_name(cells.read_word(edit scanner))
+    policy = Policy.from_name(words.read_word(edit scanner))
       else fail mistake("a table's policy is `first`, `single` or `all`")
     @tables.push(DraftTable { line, name, policy })
   } else {
@@ -166,7 +166,7 @@ fn parse_output(cell: Str, policy: Policy) -> Output {
 fn read_combination(edit scanner: Scanner) -> Combination {
   for combination in [Combination.sum, :min, :max, :list] {
     if eat_keyword(edit scanner, combination.name) {
-      if not eat_keyword(edit scanner, "of") { fail cells.unexpected(scanner, "`of`") }
+      if not eat_keyword(edit scanner, "of") { fail words.unexpected(scanner, "`of`") }
       return combination
     }
   }
@@ -176,13 +176,13 @@ fn read_combination(edit scanner: Scanner) -> Combination {
 
 // Reads a name and the colon after it.
 fn read_label(edit scanner: Scanner) -> Text {
-  name = cells.read_word(edit scanner)
-  if name.is_empty() { fail cells.unexpected(scanner, "a name") }
+  name = words.read_word(edit scanner)
+  if name.is_empty() { fail words.unexpected(scanner, "a name") }
   if name.starts_with("-") {
     fail mistake("a name can't begin with `-`, as an option does")
   }
 
-  if not scanner.eat_token(":") { fail cells.unexpected(scanner, "`:` after {name}") }
+  if not scanner.eat_token(":") { fail words.unexpected(scanner, "`:` after {name}") }
   name
 }
 
@@ -197,7 +197,7 @@ fn read_field_label(edit scanner: Scanner) -> Text {
 }
 
 fn read_kind(edit scanner: Scanner) -> Kind {
-  word = cells.read_word(edit scanner)
+  word = words.read_word(edit scanner)
   match word {
     "number" => :number
     "date" => :date
@@ -211,7 +211,7 @@ fn read_kind(edit scanner: Scanner) -> Kind {
 fn read_choices(edit scanner: Scanner) -> Set<Text> {
   var choices = Set<Text>()
   loop {
-    _ = choices.add(cells.read_text(edit scanner))
-    if not cells.eat_comma(edit scanner) { return choices }
+    _ = choices.add(words.read_text(edit scanner))
+    if not words.eat_comma(edit scanner) { return choices }
   }
 }

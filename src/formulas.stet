@@ -1,10 +1,10 @@
 // Reads a cell such as `= 4.50 + 0.35 * weight`.
 import scan { Scanner }
-import ./cells { read_word, unexpected }
 import ./fractions { Operator, Rounding, Step }
 import ./mistakes { mistake }
 import ./numbers { Number, Places }
 import ./terms { Term }
+import ./words { read_word, unexpected }
 
 // This also limits how deep a formula nests, and how many digits its steps can have.
 const max_characters = 1000

@@ -21,7 +21,7 @@ fn weighing(weight: Str) -> Run {
   load(linked).run(Map.of_pairs([("weight", number_fact(weight))]))
 }
 
-fn refusal(text: Str) -> Text {
+pub fn refusal(text: Str) -> Text {
   _ = load(text) catch e { return "{e.line}: {e.message}" }
   "accepted"
 }
@@ -168,100 +168,6 @@ test "large numbers are accepted where they aren't added up" {
 test "words in Hindi and Thai can be names, and need no quotes as text" {
   book = load("input वज़न: number\ntable ค่าส่ง: first\n| वज़न || देश: text |\n| > 1 || भारत |")
   expect book.run(Map.of_pairs([("वज़न", number_fact("2"))])).facts.get("देश") == :one(:text("भारत"))
-}
-
-// Rules with WORD on line 3, in each place where a text can be written.
-fn places_for_text() -> List<Text> {
-  tested = "table t: first\n| x || y: number |\n"
-  listed = "table u: all\n|| x: list of text |\n|| a |\n|| \"QUOTED\" |"
-  [
-    "{tested}| WORD || 1 |\ninput x: text",
-    "{tested}| not WORD || 1 |\ninput x: optional text",
-    "{tested}| WORD, a || 1 |\ninput x: optional text",
-    "{tested}| a, WORD || 1 |\ninput x: one of a, \"QUOTED\"",
-    "{tested}| has WORD || 1 |\n{listed}",
-    "{tested}| not has a, WORD || 1 |\n{listed}",
-    "table t: first\n|| y: text |\n|| WORD |",
-    "table t: first\n|| y: one of \"QUOTED\" |\n|| WORD |",
-    "\ntable t: first\n|| y: one of a, WORD |\n|| a |",
-    "\n\ninput x: one of WORD, a\n{tested}| a || 1 |",
-  ]
-}
-
-// Runs of dashes, and `blank` in each mix of capitals.
-fn lookalikes() -> List<Text> {
-  var words: List<Text> = [""]
-  for letter in ["b", "l", "a", "n", "k"] {
-    words = words.flat_map(start => [start + letter, start + letter.upper_ascii()])
-  }
-
-  words + List.filled_by(40, at => "-".repeat(at + 1))
-}
-
-fn with_word(place: Str, word: Str, is_quoted: Bool) -> Text {
-  place.replace("QUOTED", word).replace("WORD", if is_quoted { "\"{word}\"" } else { word })
-}
-
-test "what looks like `-` or `blank` is only ever text in quotes" {
-  place = each(places_for_text())
-  for word in lookalikes() {
-    expect refusal(with_word(place, word, is_quoted: true)) == "accepted"
-
-    // Where a test begins, these are read as the tests themselves.
-    if word == "-" and place.contains("| WORD ||") { continue }
-    if word == "blank" and (place.contains("\n| WORD") or place.contains("| not WORD")) { continue }
-    expect refusal(with_word(place, word, is_quoted: false))
-      == "3: expected a value, but found `{word}`. If that's the value, put it in quotes"
-  }
-}
-
-test "with anything more to it, such a word needs no quotes" {
-  place = each(places_for_text())
-  for word in lookalikes() {
-    for longer in ["{word}et", "A{word}", "{word}1", "{word}_{word}", "-Blank{word}"] {
-      expect refusal(with_word(place, longer, is_quoted: false)) == "accepted"
-    }
-  }
-}
-
-test "`not` and `has` with capitals are still text, and a name may look like `blank`" {
-  expect refusal("input Blank: text\ntable BLANK: first\n| Blank || y: text |\n| Not || HAS |")
-    == "accepted"
-}
-
-// Rules with these lines above a catch-all. The first of them is line 6.
-fn routes(lines: Str) -> Text {
-  """
-    input zone: text
-    input coupon: optional text
-
-    table route: first
-    | zone | coupon || carrier: text |
-    {lines}
-    | - | - || courier |
-    """
-}
-
-test "a mistyped `-` or `blank` is refused, and so is a Markdown line" with scenarios {
-  (lines, word) = each(
-    ("| home | Blank || post |", "Blank"),
-    ("| home | -- || post |", "--"),
-    ("|---|---||---|\n| home | - || post |", "---"),
-  )
-  message = "expected a value, but found `{word}`. If that's the value, put it in quotes"
-  expect run_rules(routes(lines), "zone=home") == refused("a.rules:6: {message}")
-}
-
-test "dashes and `Blank` are text in quotes, and a case gives them without" with scenarios {
-  rules = routes("| A-1 | Blanket || post |\n" + `| "--" | "Blank" || "---" |`)
-  expected = """
-    Case: zone = --, coupon = Blank
-      route (first): carrier = ---
-        decides    row 2, line 7: zone "--" and coupon "Blank" => carrier = ---
-        overruled  row 3, line 8: always => carrier = courier
-
-    """
-  expect run_rules(rules, "zone=-- coupon=Blank") == CommandResult { stdout: expected }
 }
 
 // The cell is on line 3, in a row that never decides.

@@ -32,13 +32,14 @@ fn link(draft: Draft) -> Rulebook {
 
   (declared, entries) = read_declarations(draft)
   var built = List<BuiltTable>()
+  built.reserve_exact(entries.size)
   for at, given in take entries { built.push(build_table(draft.tables[at], given, declared)) }
   for each in built { check_operands(each.table, declared) }
 
   order = run_order(built, declared)
   Rulebook {
     inputs: Map.of(draft.inputs, input => (input.field.name, input.field)),
-    tables: order.map(position => built[position].table),
+    tables: in_order(built, order),
   }
 }
 
@@ -89,6 +90,7 @@ fn read_outputs(edit declared: Declarations, table: DraftTable, at: Size) -> Ent
 
   heading = heading_of(table)
   var entries: Entries = table.rows.map(_ => List<Entry>())
+  for edit given in entries { given.reserve_exact(heading.outputs.size) }
   for column, output in heading.outputs {
     field = output.field()
     for index, row in table.rows {
@@ -97,11 +99,10 @@ fn read_outputs(edit declared: Declarations, table: DraftTable, at: Size) -> Ent
 
     values = plain_values(entries, column)
     check_sum(output, values, heading.line)
-    source = Source { table: at, column }
     declare(edit declared, Declaration {
       line: heading.line,
       field: narrowed(field, values),
-      source,
+      source: Source { table: at, column },
     })
   }
 
@@ -201,6 +202,7 @@ fn build_table(drafted: DraftTable, take entries: Entries, declared: Declaration
   heading = heading_of(drafted)
   tested = tested_fields(heading, declared)
   var built = List<Row>()
+  built.reserve_exact(entries.size)
   for at, outputs in take entries {
     row = drafted.rows[at]
     built.push(Row { line: row.line, conditions: read_conditions(row, tested), outputs })
@@ -317,4 +319,35 @@ fn links(built: [BuiltTable], declared: Declarations) -> List<(Int, Int)> {
   }
 
   found
+}
+
+// Moves each table to its place, since copying a large one is slow.
+fn in_order(take built: List<BuiltTable>, order: [Int]) -> List<Table> {
+  proved require every position in order { 0 <= position < built.size }
+  claim result.size == order.size
+    and every at, position in order { identical(result[at], (old built)[position].table) }
+
+  spec original = built
+  var waiting = List<Table?>(), placed = List<Table>()
+  for at, each in take built {
+    invariant waiting.size == at and are_in_place(waiting, original)
+
+    waiting.push(each.table)
+  }
+
+  for at, position in order {
+    invariant waiting.size == original.size and are_in_place(waiting, original)
+    invariant placed.size == at
+    invariant every done in 0..at { identical(placed[done], original[order[done]].table) }
+
+    placed.push(waiting[position].take() else panic("no table runs twice"))
+  }
+
+  placed
+}
+
+spec fn are_in_place(waiting: [Table?], built: [BuiltTable]) -> Bool {
+  waiting.size <= built.size and every at, slot in waiting {
+    if slot is some(table) { identical(table, built[at].table) }
+  }
 }

@@ -56,6 +56,7 @@ pub fn Rulebook.run(self, take inputs: Facts) -> Run {
   spec given = inputs
   var run = Run { facts: inputs, decisions: [] }
   for at, table in @tables {
+    // Each decision so far is the one that its table would come to on the facts as they are now.
     invariant every done in 0..at { @tables[done].comes_to(run.facts, run.decisions[done]) }
 
     // No table overwrites an earlier one's outcomes, since their outputs have different names.

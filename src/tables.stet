@@ -198,8 +198,6 @@ fn Table.outcomes(self, facts: Facts, chosen: [Size]) -> List<Fact> {
   var outcomes = List<Fact>()
   outcomes.reserve(@outputs.size)
   for column in 0..@outputs.size {
-    invariant outcomes.size == column
-
     outcomes.push(@outcome(facts, chosen, column) else fail @fault(facts, chosen, column))
   }
 

@@ -2,6 +2,7 @@
 // case. Those of any other subject, such as CSV files or totals, are beside that subject's module.
 import server/scenarios { CommandResult, run_command }
 
+const postage: [u8] = embed "../examples/postage.rules"
 const shipping: [u8] = embed "../examples/shipping.rules"
 const parcels: [u8] = embed "../examples/parcels.csv"
 
@@ -46,6 +47,18 @@ pub fn refused(message: Str) -> CommandResult {
   CommandResult { exit_code: 2, stderr: "decide: {message}\n" }
 }
 
+test "the first example in README.md" with scenarios {
+  expected = """
+    Case: weight = 2, zone = home
+      postage (single): fee = 4.50
+        decides    row 1, line 6: zone home and weight (0..2] => fee = 4.50
+        near miss  row 2, line 7: weight = 2, and the test is (2..30]
+        near miss  row 3, line 8: zone = home, and the test is world
+
+    """
+  expect run_rules(postage, "weight=2 zone=home") == CommandResult { stdout: expected }
+}
+
 test "a case goes through tables that feed one another" with scenarios {
   result = run_rules(shipping, "weight=2 zone=world value=500 fragile=yes")
   expect result.exit_code == 0
@@ -75,6 +88,11 @@ test "the example's cases" with scenarios {
     "  bill (first): FAILED, needs fee",
   ]
   expect (result.exit_code, result.stderr) == (1, "2 decided, 2 failed, 0 unreadable\n")
+}
+
+test "the example's total is given, though two of its parcels fail" with scenarios {
+  result = run_rules(shipping, "--cases c.csv --total freight", file: parcels)
+  expect (result.exit_code, result.stdout.lines().last()) == (1, some("Total: freight = 15.93"))
 }
 
 test "two matches in a single-match table fail, and both are named" with scenarios {

@@ -3,8 +3,8 @@
 ## Rules that must always hold
 1. A table that demands a single match never picks between two rows that apply. It fails, and
    names them all.
-2. A missing input never counts as zero or false, in a test or in a formula, and nor does a blank
-   one. If I get an outcome while an input is missing, I'd get the same one whatever its value was.
+2. A missing or blank value never counts as zero or false, in a test or in a formula. If I get an
+   outcome while an input is missing, I'd get the same one whatever its value was.
 3. A value exactly on a boundary falls on the side that the row's range states.
 4. The rows shown as deciding are the ones that the table's policy picks, and the outcome is what
    those rows give.
@@ -19,9 +19,9 @@
 10. A total is exact, and is the same amount in any order of the cases. One that fails shows no sum
     of the other cases.
 11. Asking for a total changes no case's report.
-12. Every line between the heading and the last row is run as one case or reported as part of an
-    unreadable row, except an empty line in a file of several columns, or unless the CSV is broken.
-    Broken CSV ends the run there, with exit code 2 and no total.
+12. Broken CSV ends the run there, with exit code 2 and no total. Short of that, every line between
+    the heading and the last row is run as one case or reported as part of an unreadable row, except
+    an empty line in a file of several columns.
 
 ## Other rules that a user would notice
 ### Reports
